@@ -1,0 +1,105 @@
+// The tree of transactions, and how far each one has got. It knows nothing of keys or locks.
+
+// Transactions are numbered in preorder, so a transaction's descendants come right after it.
+pub type Id = Size
+
+// A transaction's place in the tree. Its descendants are the ids after `id` and before `end`.
+pub data Span { id: Id, end: Id } where id < end
+
+// Returns whether `other` is this transaction or one of its descendants.
+pub fn Span.contains(self, other: Span) -> Bool { @id <= other.id and other.end <= @end }
+
+// The parent of every root, which never ends. What's committed to it is the database, so a root
+// commits in the same way as a child.
+pub const world: Id = 0
+
+pub data Member { span: Span, parent: Id, is_required: Bool }
+
+// A transaction before it has its place. `parent` is the position of an earlier draft.
+pub data Draft { parent: Size, is_required: Bool }
+
+// Returns each draft's place, with siblings in the order given. The first draft is the world.
+pub fn arrange(drafts: [Draft]) -> List<Member> {
+  var sizes = List.filled(drafts.size, 1)
+  for at in reverse 1..drafts.size { sizes[drafts[at].parent] += sizes[at] }
+
+  everyone = Span { id: world, end: sizes[0] }
+  var members: List<Member> = [Member { span: everyone, parent: world, is_required: false }]
+  var next_child = List.filled(drafts.size, world + 1)
+  for at in 1..drafts.size {
+    draft = drafts[at]
+    id = next_child[draft.parent]
+    next_child[draft.parent] += sizes[at]
+    next_child[at] = id + 1
+    members.push(Member {
+      span: Span { id, end: id + sizes[at] },
+      parent: members[draft.parent].span.id,
+      is_required: draft.is_required,
+    })
+  }
+
+  members
+}
+
+pub type State =
+  | planned  // It hasn't begun.
+  | open
+  | committed  // Its parent has its work.
+  | failed
+  | discarded  // An ancestor failed, and so its work was removed, even if it had committed.
+
+data Node {
+  member: Member,
+  state: State = :planned,
+  awaited: Set<Id> = Set(),  // The required children that are open or have failed.
+  failed_child: Id? = none,  // The first required child to fail.
+}
+
+pub type Family { nodes: List<Node> }
+
+// `members` has to be in the order of their ids.
+pub fn Family.new(members: [Member]) -> Family {
+  var nodes = members.map(member => Node { member })
+  nodes[world].state = :open
+  Family { nodes }
+}
+
+pub fn Family.span(self, id: Id) -> Span { @nodes[id].member.span }
+pub fn Family.parent(self, id: Id) -> Id { @nodes[id].member.parent }
+pub fn Family.state(self, id: Id) -> State { @nodes[id].state }
+pub fn Family.is_open(self, id: Id) -> Bool { @state(id) is :open }
+pub fn Family.failed_child(self, id: Id) -> Id? { @nodes[id].failed_child }
+
+// Returns how many required children stand in the way of this transaction's commit.
+pub fn Family.awaited_count(self, id: Id) -> Size { @nodes[id].awaited.size }
+
+pub fn Family.begin(edit self, id: Id) {
+  require @state(id) is :planned, @is_open(@parent(id))
+
+  member = @nodes[id].member
+  @nodes[id].state = :open
+  if member.is_required { @nodes[member.parent].awaited.add(id) }
+}
+
+pub fn Family.commit(edit self, id: Id) {
+  require id != world, @is_open(id), @awaited_count(id) == 0
+
+  parent = @parent(id)
+  @nodes[id].state = :committed
+  @nodes[parent].awaited.swap_remove(id)
+}
+
+// Fails the transaction, and discards its descendants.
+pub fn Family.abort(edit self, id: Id) {
+  require id != world, @is_open(id)
+
+  member = @nodes[id].member
+  @nodes[id].state = :failed
+  for descendant in id + 1..member.span.end {
+    if @nodes[descendant].state is :open | :committed { @nodes[descendant].state = :discarded }
+  }
+
+  if member.is_required and @failed_child(member.parent) is none {
+    @nodes[member.parent].failed_child = id
+  }
+}
