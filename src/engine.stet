@@ -1,6 +1,6 @@
 // Nested transactions over a set of keys, in memory. Nothing here waits: a caller asks whether a
 // step is allowed before it takes it.
-import ./family { Family, Id, Member, world }
+import ./family { Family, Id, Member, Span, world }
 import ./record { Mode, Record }
 
 // A key's position among those that the engine was given.
@@ -31,6 +31,11 @@ pub fn Engine.new(members: [Member], take values: List<Text?>) -> Engine {
 
 pub fn Engine.allows(self, tx: Id, request: Request) -> Bool {
   @records[request.key].allows(@family.span(tx), request.mode)
+}
+
+// Returns the holders whose locks keep `tx` from taking this one.
+pub fn Engine.blockers(self, tx: Id, request: Request) -> List<Span> {
+  @records[request.key].blockers(@family.span(tx), request.mode)
 }
 
 pub fn Engine.begin(edit self, tx: Id) { @family.begin(tx) }

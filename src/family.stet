@@ -70,6 +70,17 @@ pub fn Family.state(self, id: Id) -> State { @nodes[id].state }
 pub fn Family.is_open(self, id: Id) -> Bool { @state(id) is :open }
 pub fn Family.failed_child(self, id: Id) -> Id? { @nodes[id].failed_child }
 
+// Returns the transaction and its ancestors, ending with its root.
+pub fn Family.lineage(self, id: Id) -> List<Id> {
+  var line = List<Id>(), at = id
+  while at != world {
+    line.push(at)
+    at = @parent(at)
+  }
+
+  line
+}
+
 // Returns how many required children stand in the way of this transaction's commit.
 pub fn Family.awaited_count(self, id: Id) -> Size { @nodes[id].awaited.size }
 

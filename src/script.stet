@@ -1,6 +1,7 @@
 // Reads a script. All of it is checked before any of it runs, so a mistake changes nothing.
-import ./engine { KeyId }
+import ./engine { KeyId, Request }
 import ./family { Draft, Id, Member, world }
+import ./record { Mode }
 
 pub type Access = read | check(Text) | write(Text) | delete | add(Int)
 
@@ -10,12 +11,26 @@ pub type Action = begin(Id) | access(KeyId, Access) | commit | abort
 // own.
 pub data Step { line: Int, text: Text, tx: Id, action: Action }
 
+// A step's position in its script.
+pub type StepId = Size
+
 pub data Transaction { name: Text, member: Member, line: Int }
 
 pub data Script {
   transactions: List<Transaction>,  // By id, so the first is the world.
   keys: List<Text>,                 // By id.
   steps: List<Step>,                // In the order of their lines.
+}
+
+// Returns the lock that the step needs, if it needs one.
+pub fn Step.request(self) -> Request? {
+  :access(key, access) = @action else return none
+  mode: Mode = match access {
+    :read | :check(_) => :reading
+    :write(_) | :delete | :add(_) => :writing
+  }
+
+  Request { key, mode }
 }
 
 pub type Problem =

@@ -1,0 +1,244 @@
+// Takes a script's steps through the engine. Of the steps that can run, the earliest in the script
+// always runs next. A step that has to wait holds up only its own transaction's later steps.
+import ./engine { Ending, Engine, KeyId, Request }
+import ./family { Id, world }
+import ./record { Mode }
+import ./script { Access, Script, StepId }
+import ./waits { Waits }
+
+// Why a transaction failed.
+pub type Cause =
+  | aborted
+  | check_failed(StepId, found: Text?)
+  | cannot_add(StepId, found: Text)
+  | child_failed(Id)
+  | parent_committed
+  | unfinished
+
+pub type Obstacle = holder(Id) | required_children(Size)
+
+pub type Outcome =
+  | done
+  | value(Text?)     // What was read, or the sum.
+  | waits(Obstacle)  // The step gets another outcome later.
+  | failed(Cause)
+  | skipped  // Its transaction isn't open.
+
+pub type Event =
+  | step(StepId, Outcome)
+  | stopped(Id, Cause)       // A transaction failed, and not at a step of its own.
+  | published(KeyId, Text?)  // A root committed this value.
+
+data Progress {
+  first: StepId? = none,
+  abort: StepId? = none,  // An abort doesn't queue behind a step that's waiting.
+  waiting: StepId? = none,
+}
+
+pub type Run {
+  pub readonly script: read Script,
+  pub readonly engine: Engine,
+  pub readonly causes: Map<Id, Cause>,
+  waits: Waits,
+  progress: List<Progress>,
+  following: List<StepId?>,  // For each step, its transaction's next one.
+  is_finished: List<Bool>,
+  ready: Heap<StepId>,  // Steps worth trying, which include the earliest that can run.
+  events: List<Event>,
+}
+
+// `values` has the committed value of each of the script's keys.
+pub fn Run.new(script: Script, take values: List<Text?>) -> Run {
+  var progress = List.filled(script.transactions.size, Progress {})
+  var following = List<StepId?>.filled(script.steps.size, none)
+  for at, step in reverse script.steps {
+    if step.action is :abort {
+      progress[step.tx].abort = at
+    } else {
+      following[at] = replace(edit progress[step.tx].first, at)
+    }
+  }
+
+  var run = Run {
+    script,
+    engine: Engine.new(script.transactions.map(transaction => transaction.member), values),
+    causes: Map(),
+    waits: Waits.new(progress.size),
+    progress,
+    following,
+    is_finished: List.filled(script.steps.size, false),
+    ready: Heap(),
+    events: [],
+  }
+
+  run.offer(run.progress[world].first)
+  run
+}
+
+// Returns the next things that happen, or none once the run is over. All of a root's writes are
+// published in the same list as its commit.
+pub fn Run.advance(edit self) -> List<Event>? {
+  while @events.is_empty() {
+    if @ready.pop((a, b) => a < b) is some(step) {
+      if not @is_finished[step] { @attempt(step) }
+    } else {
+      @abort_open_roots()
+      if @events.is_empty() { return none }
+    }
+  }
+
+  replace(edit @events, [])
+}
+
+fn Run.offer(edit self, step: StepId?) {
+  if step is some(at) { @ready.push(at, (a, b) => a < b) }
+}
+
+fn Run.attempt(edit self, at: StepId) {
+  step = @script.steps[at]
+  was_waiting = @progress[step.tx].waiting == at
+  if @obstacle(at) is some(obstacle) {
+    if not was_waiting { @start_waiting(at, obstacle) }
+    return
+  }
+
+  if was_waiting { @stop_waiting(step.tx) }
+  outcome = if @engine.family.is_open(step.tx) { @perform(at) } else { Outcome.skipped }
+  if outcome is :failed(cause) { @fail_transaction(step.tx, cause) }
+  @events.push(:step(at, outcome))
+  @is_finished[at] = true
+
+  @offer(@following[at])
+  if step.action is :begin(child) {
+    @offer(@progress[child].first)
+    @offer(@progress[child].abort)
+  }
+
+  if step.request() is some(request) { @offer_lock(request.key) }
+}
+
+// Returns what the step has to wait for, if anything.
+fn Run.obstacle(self, at: StepId) -> Obstacle? {
+  step = @script.steps[at]
+  family = @engine.family
+  if not family.is_open(step.tx) { return none }
+
+  if step.request() is some(request) and not @engine.allows(step.tx, request) {
+    return :holder(@engine.blockers(step.tx, request)[0].id)
+  }
+
+  if step.action is :commit and family.failed_child(step.tx) is none {
+    awaited = family.awaited_count(step.tx)
+    if awaited > 0 { return :required_children(awaited) }
+  }
+
+  none
+}
+
+fn Run.start_waiting(edit self, at: StepId, obstacle: Obstacle) {
+  step = @script.steps[at]
+  @events.push(:step(at, :waits(obstacle)))
+  @progress[step.tx].waiting = at
+  if step.request() is some(request) { @waits.add(@engine.family, step.tx, request, at) }
+}
+
+// Takes the transaction's waiting step, if it has one, out of the queue for its lock.
+fn Run.stop_waiting(edit self, tx: Id) {
+  at = @progress[tx].waiting.take() else return
+  request = @script.steps[at].request() else return
+  @waits.remove(@engine.family, tx, request, at)
+  @offer_lock(request.key)
+}
+
+// Offers the earliest reader and writer who could take the key's lock now. It has to be called
+// whenever the key's holders or waiters change.
+fn Run.offer_lock(edit self, key: KeyId) {
+  for mode in Mode.all {
+    request = Request { key, mode }
+    if @waits.first(world, request) is none { continue }
+    if @engine.records[key].heir(mode) is some(heir) { @offer(@waits.first(heir.id, request)) }
+  }
+}
+
+// Takes a step that has nothing to wait for. If it fails, the caller aborts its transaction.
+fn Run.perform(edit self, at: StepId) -> Outcome {
+  step = @script.steps[at]
+  match step.action {
+    :begin(child) => @engine.begin(child)
+    :access(key, access) => return @access(at, key, access)
+    :abort => return :failed(:aborted)
+    :commit => {
+      if @engine.family.failed_child(step.tx) is some(child) {
+        return :failed(:child_failed(child))
+      }
+
+      ending = @engine.commit(step.tx)
+      @follow_up(step.tx, ending)
+    }
+  }
+
+  :done
+}
+
+fn Run.access(edit self, at: StepId, key: KeyId, access: Access) -> Outcome {
+  tx = @script.steps[at].tx
+  match access {
+    :read => return :value(@engine.read(tx, key))
+    :write(value) => @engine.write(tx, key, value)
+    :delete => @engine.write(tx, key, none)
+    :check(expected) => {
+      found = @engine.read(tx, key)
+      if found != expected { return :failed(:check_failed(at, found)) }
+    }
+    :add(amount) => {
+      found = @engine.read(tx, key) else "0"
+      sum = plus(found, amount) else return :failed(:cannot_add(at, found))
+      @engine.write(tx, key, sum)
+      return :value(sum)
+    }
+  }
+
+  :done
+}
+
+fn plus(value: Str, amount: Int) -> Text? { "{try (try value.to_int()).checked_add(amount)}" }
+
+fn Run.fail_transaction(edit self, tx: Id, take cause: Cause) {
+  ending = @engine.abort(tx)
+  @note_failure(tx, cause)
+  @follow_up(tx, ending)
+}
+
+// Keeps the cause, and frees the family's waiting steps so that they can be skipped.
+fn Run.note_failure(edit self, tx: Id, take cause: Cause) {
+  @causes[tx] = cause
+  for member in tx..@engine.family.span(tx).end {
+    @offer(@progress[member].waiting)
+    @stop_waiting(member)
+  }
+}
+
+// Reports what the end of `tx` did, and wakes those who may have been waiting for it.
+fn Run.follow_up(edit self, tx: Id, ending: Ending) {
+  for child in ending.dropped {
+    @events.push(:stopped(child, :parent_committed))
+    @note_failure(child, :parent_committed)
+  }
+
+  for key in ending.published {
+    @events.push(:published(key, @engine.records[key].newest().value))
+  }
+
+  for key in ending.freed { @offer_lock(key) }
+  @offer(@progress[@engine.family.parent(tx)].waiting)
+}
+
+// They all go at once, so that no waiting step runs only because the script has ended.
+fn Run.abort_open_roots(edit self) {
+  for tx in world + 1..@progress.size {
+    if @engine.family.is_open(tx) {
+      @events.push(:stopped(tx, :unfinished))
+      @fail_transaction(tx, :unfinished)
+    }
+  }
+}

@@ -1,0 +1,33 @@
+// The steps that are waiting for locks.
+//
+// A lock can only go to one family at a time, so each step is listed under its transaction and
+// under every ancestor. That finds a lock's next taker without retrying all who want it.
+import sorted { SortedSet }
+import ./engine { Request }
+import ./family { Family, Id, world }
+import ./script { StepId }
+
+pub type Waits { by_family: List<Map<Request, SortedSet<StepId>>> }
+
+pub fn Waits.new(transaction_count: Size) -> Waits {
+  Waits { by_family: List.filled_by(transaction_count, _ => Map<Request, SortedSet<StepId>>()) }
+}
+
+pub fn Waits.add(edit self, family: Family, tx: Id, request: Request, step: StepId) {
+  for head in family.lineage(tx) + [world] {
+    _ = @by_family[head].get_or_insert_by(request, () => SortedSet<StepId>.new()).add(step)
+  }
+}
+
+pub fn Waits.remove(edit self, family: Family, tx: Id, request: Request, step: StepId) {
+  for head in family.lineage(tx) + [world] {
+    edit queue = @by_family[head][request]
+    _ = queue.remove(step)
+    if queue.is_empty() { @by_family[head].swap_remove(request) }
+  }
+}
+
+// Returns the earliest step with this request, among `head` and its descendants.
+pub fn Waits.first(self, head: Id, request: Request) -> StepId? {
+  (try @by_family[head].get(request)).first()
+}
