@@ -9,8 +9,9 @@ import ./waits { Waits }
 // Why a transaction failed.
 pub type Cause =
   | aborted
-  | check_failed(StepId, found: Text?)
-  | cannot_add(StepId, found: Text)
+  | check_failed(KeyId, found: Text?)
+  | not_a_number(KeyId)
+  | overflow(KeyId)
   | child_failed(Id)
   | parent_committed
   | unfinished
@@ -103,9 +104,10 @@ fn Run.attempt(edit self, at: StepId) {
   }
 
   if was_waiting { @stop_waiting(step.tx) }
+  position = @events.size  // The step is reported ahead of what it causes.
   outcome = if @engine.family.is_open(step.tx) { @perform(at) } else { Outcome.skipped }
   if outcome is :failed(cause) { @fail_transaction(step.tx, cause) }
-  @events.push(:step(at, outcome))
+  @events.insert(position, :step(at, outcome))
   @is_finished[at] = true
 
   @offer(@following[at])
@@ -165,7 +167,7 @@ fn Run.perform(edit self, at: StepId) -> Outcome {
   step = @script.steps[at]
   match step.action {
     :begin(child) => @engine.begin(child)
-    :access(key, access) => return @access(at, key, access)
+    :access(key, access) => return @access(step.tx, key, access)
     :abort => return :failed(:aborted)
     :commit => {
       if @engine.family.failed_child(step.tx) is some(child) {
@@ -180,28 +182,26 @@ fn Run.perform(edit self, at: StepId) -> Outcome {
   :done
 }
 
-fn Run.access(edit self, at: StepId, key: KeyId, access: Access) -> Outcome {
-  tx = @script.steps[at].tx
+fn Run.access(edit self, tx: Id, key: KeyId, access: Access) -> Outcome {
   match access {
     :read => return :value(@engine.read(tx, key))
     :write(value) => @engine.write(tx, key, value)
     :delete => @engine.write(tx, key, none)
     :check(expected) => {
       found = @engine.read(tx, key)
-      if found != expected { return :failed(:check_failed(at, found)) }
+      if found != expected { return :failed(:check_failed(key, found)) }
     }
     :add(amount) => {
       found = @engine.read(tx, key) else "0"
-      sum = plus(found, amount) else return :failed(:cannot_add(at, found))
-      @engine.write(tx, key, sum)
-      return :value(sum)
+      number = found.to_int() else return :failed(:not_a_number(key))
+      sum = number.checked_add(amount) else return :failed(:overflow(key))
+      @engine.write(tx, key, "{sum}")
+      return :value("{sum}")
     }
   }
 
   :done
 }
-
-fn plus(value: Str, amount: Int) -> Text? { "{try (try value.to_int()).checked_add(amount)}" }
 
 fn Run.fail_transaction(edit self, tx: Id, take cause: Cause) {
   ending = @engine.abort(tx)

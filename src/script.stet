@@ -22,6 +22,8 @@ pub data Script {
   steps: List<Step>,                // In the order of their lines.
 }
 
+pub fn Script.name(self, tx: Id) -> Str { @transactions[tx].name }
+
 // Returns the lock that the step needs, if it needs one.
 pub fn Step.request(self) -> Request? {
   :access(key, access) = @action else return none

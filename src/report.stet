@@ -1,0 +1,76 @@
+// Puts a run into words: a line for each thing that happens, and then the outcome tree.
+import ./family { Id, world }
+import ./schedule { Cause, Event, Obstacle, Outcome, Run }
+import ./script { Script, Step }
+
+pub fn add_event(edit out: Text, script: Script, event: Event) {
+  match event {
+    :step(at, outcome) => {
+      step = script.steps[at]
+      out.add("{step.line}: {step.text} -> {outcome_text(script, step, outcome)}\n")
+    }
+    :stopped(tx, cause) => out.add("{script.name(tx)} failed: {cause_text(script, cause)}\n")
+    :published(_, _) => {}
+  }
+}
+
+fn outcome_text(script: Script, step: Step, outcome: Outcome) -> Text {
+  match outcome {
+    :done if step.action is :commit => {
+      parent = script.transactions[step.tx].member.parent
+      if parent == world { "saved" } else { "passed to {script.name(parent)}" }
+    }
+    :done => "ok"
+    :value(value) => value_text(value)
+    :waits(obstacle) => "waits for {obstacle_text(script, obstacle)}"
+    :failed(:aborted) => "ok"
+    :failed(cause) => "failed: {cause_text(script, cause)}"
+    :skipped => "skipped"
+  }
+}
+
+// The quotes tell a value from the words around it, such as "skipped".
+fn value_text(value: Text?) -> Text {
+  if value is some(text) { "\"{text}\"" } else { "no value" }
+}
+
+fn obstacle_text(script: Script, obstacle: Obstacle) -> Text {
+  match obstacle {
+    :holder(tx) => script.name(tx)
+    :required_children(count) => count.with_noun("required child", "required children")
+  }
+}
+
+fn cause_text(script: Script, cause: Cause) -> Text {
+  match cause {
+    :aborted => "the script aborted it"
+    :check_failed(key, found) => "a check of {script.keys[key]} found {value_text(found)}"
+    :not_a_number(key) => "{script.keys[key]} isn't a 64-bit whole number"
+    :overflow(key) => "{script.keys[key]} would overflow"
+    :child_failed(child) => "its required child {script.name(child)} failed"
+    :parent_committed => "it was still open when its parent committed"
+    :unfinished => "it was still open when the script ended"
+  }
+}
+
+// Adds each transaction's fate, indented below its parent's. The run has to be over.
+pub fn add_tree(edit out: Text, run: Run) {
+  out.add("\nOutcome\n")
+  for tx in world + 1..run.script.transactions.size {
+    transaction = run.script.transactions[tx]
+    path = transaction.name.split('/').list()
+    is_optional = path.size > 1 and not transaction.member.is_required
+    role = if is_optional { " (optional)" } else { "" }
+    out.add("{"  ".repeat(path.size)}{path[path.size - 1]}{role}: {fate(run, tx)}\n")
+  }
+}
+
+fn fate(run: Run, tx: Id) -> Text {
+  match run.engine.family.state(tx) {
+    :planned => "never began"
+    :open => panic("the run is over")
+    :committed => "committed"
+    :failed => "failed, as {cause_text(run.script, run.causes[tx])}"
+    :discarded => "discarded with its parent"
+  }
+}
