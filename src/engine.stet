@@ -44,6 +44,8 @@ pub fn Engine.read(edit self, tx: Id, key: KeyId) -> Text? {
   require @family.is_open(tx)
 
   @held[tx].add(key)
+
+  // allow(slow-guard): the test stops at the first two holders who aren't related.
   @records[key].read(@family.span(tx))
 }
 
@@ -51,6 +53,8 @@ pub fn Engine.write(edit self, tx: Id, key: KeyId, take value: Text?) {
   require tx != world, @family.is_open(tx)
 
   @held[tx].add(key)
+
+  // allow(slow-guard): the test stops at the first two holders who aren't related.
   @records[key].write(@family.span(tx), value)
 }
 

@@ -4,14 +4,19 @@ import system
 import ./report
 import ./schedule { Run }
 import ./script { Mistake, Script }
+import ./store { Change, Store }
 
-// Runs scripts of nested transactions.
+// Runs scripts of nested transactions, and keeps what their roots commit in the folder STORE.
 type Command =
-  | run(script: cli.FileOrDash)  // run a script, or standard input for -
+  | run(store: cli.File, script: cli.FileOrDash)  // run a script, or standard input for -
+  | show(store: cli.File)                         // list the committed keys and values
 
 Command is cli.Cli
 
-type Failure = bad_script(Text) | output_lost(Text)
+type Failure = store_failed(Text) | bad_script(Text) | output_lost(Text)
+
+// The output is held back until it's about this long, so that many roots can share one sync.
+const batch_bytes = 256 * 1024
 
 fn read_script(file: cli.FileOrDash) -> Script {
   source = io.reader_or_stdin(file.path()).read_all() catch e { fail Failure.bad_script("{e}") }
@@ -24,14 +29,43 @@ fn print(text: Str) {
   io.write_stdout(text) catch e { fail Failure.output_lost("output was lost: {e}") }
 }
 
-fn run_script(file: cli.FileOrDash) {
-  steps = read_script(file)
-  var run = Run.new(steps, List<Text?>.filled(steps.keys.size, none)), out = ""
+// Prints a part of a run, once the commits that it reports are on the disk.
+fn save_and_print(edit database: Store, take changes: List<Change>, text: Str) {
+  if not changes.is_empty() {
+    database.save(changes) catch e { fail Failure.store_failed("can't save: {e.detail()}") }
+  }
+
+  print(text)
+}
+
+fn run_script(folder: Path, steps: Script) {
+  var database = Store.open(folder) catch e {
+    fail Failure.store_failed("can't open the store: {e}")
+  }
+
+  var run = Run.new(steps, steps.keys.map(key => database.get(key)))
+  var changes = List<Change>(), out = ""
   while run.advance() is some(events) {
-    for event in events { report.add_event(edit out, steps, event) }
+    for event in events {
+      if event is :published(key, value) { changes.push(Change { key: steps.keys[key], value }) }
+      report.add_event(edit out, steps, event)
+    }
+
+    if out.size >= batch_bytes {
+      save_and_print(edit database, replace(edit changes, []), out)
+      out.clear()
+    }
   }
 
   report.add_tree(edit out, run)
+  save_and_print(edit database, changes, out)
+}
+
+fn show(folder: Path) {
+  values = store.read_all(folder) catch e { fail Failure.store_failed("can't read the store: {e}") }
+  var entries = values.into_list(), out = ""
+  entries.sort_by(entry => entry.0[..])
+  for (key, value) in entries { out.add("{key} {value}\n") }
   print(out)
 }
 
@@ -41,9 +75,14 @@ fn complain(exit_code: u8, message: Str) -> u8 {
 
 fn main() -> u8 {
   command = cli.read<Command>("clearance") catch e { return cli.report(e) }
-  :run(file) = command
-  run_script(file) catch failure {
+  {
+    match command {
+      :run(folder, file) => run_script(folder.path(), read_script(file))
+      :show(folder) => show(folder.path())
+    }
+  } catch failure {
     return match failure {
+      :store_failed(message) => complain(1, message)
       :bad_script(message) => complain(2, message)
       :output_lost(message) => complain(3, message)
     }

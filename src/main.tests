@@ -1,16 +1,16 @@
 // These tests run the real main on a simulated machine.
-import server/scenarios { CommandResult, run_command, start_command }
-
-fn with_tool(scene: fn()) {
-  scenarios.run(
-    main,
-    autostart: false,
-    files: [("one.txt", "begin a\nadd a k 1\ncommit a\n")],
-    scene,
-  )
+import server/scenarios {
+  CommandResult, check_all_or_nothing, check_concurrent, run_command, start_command,
 }
 
-// Runs the script that the transcript quotes, and expects the transcript as its output.
+const one_root = "begin a\nadd a k 1\ncommit a\n"
+
+fn with_tool(scene: fn()) {
+  scenarios.run(main, autostart: false, files: [("one.txt", one_root)], scene)
+}
+
+// Runs the script that the transcript quotes, and expects the transcript as its
+// output.
 fn expect_transcript(transcript: Str) {
   var lines = Map<Int, Text>()
   for line in transcript.lines() {
@@ -19,7 +19,10 @@ fn expect_transcript(transcript: Str) {
   }
 
   source = List.filled_by(lines.size, at => lines[at + 1]).join("\n")
-  expect run_command("run -", input: source) == CommandResult { stdout: "{transcript}\n" }
+
+  // The first save to a new store prints a notice.
+  expect run_command("run db one.txt").stderr.contains("a new empty one was created")
+  expect run_command("run db -", input: source) == CommandResult { stdout: "{transcript}\n" }
 }
 
 test "a write reaches siblings at the child's commit, and outsiders at the root's" with scenarios {
@@ -109,17 +112,100 @@ test "a sum that can't be made fails its transaction" with scenarios {
 
 test "a script that can't be read exits with 2, and none of it runs" with scenarios {
   with_tool(() => {
-    expect run_command("run x")
+    expect run_command("run db x")
       == CommandResult { exit_code: 2, stderr: "clearance: \"x\": no such file or folder\n" }
-    expect run_command("run -", input: "begin a\nadd a k 1\ncommit a\nsail a")
+    expect run_command("run db -", input: "begin a\nadd a k 1\ncommit a\nsail a")
       == CommandResult { exit_code: 2, stderr: "clearance: line 4: there's no step called sail\n" }
+    expect run_command("show db").exit_code == 1
   })
 }
 
 test "lost output exits with 3" with scenarios {
   with_tool(() => {
-    process = start_command("run one.txt")
+    process = start_command("run db one.txt")
     process.close_output()
     expect process.wait_for_exit(1m) == 3
+  })
+}
+
+fn run_lines(lines: [Str]) -> Text {
+  result = run_command("run db -", input: lines.join("\n"))
+  expect result.exit_code == 0
+  result.stdout
+}
+
+test "only what roots commit is there for the next run" with scenarios {
+  with_tool(() => {
+    _ = run_lines([
+      "begin a",
+      "write a z last",
+      "write a gone soon",
+      "write a b two words",
+      "commit a",
+    ])
+    _ = run_lines([
+      "begin kept",
+      "begin kept/child",
+      "delete kept/child gone",
+      "commit kept/child",
+      "commit kept",
+      "begin open",
+      "begin open/child",
+      "write open/child c 1",
+      "commit open/child",
+      "begin aborted",
+      "write aborted z changed",
+      "abort aborted",
+    ])
+    expect run_command("show db") == CommandResult { stdout: "b two words\nz last\n" }
+    expect run_lines(["begin a", "read a z"]).contains(`read a z -> "last"`)
+  })
+}
+
+test "two commands at once act as if one ran after the other" with scenarios {
+  commands = ["run db one.txt", "show db"]
+  (first, second) = (commands[each(0..2)], commands[each(0..2)])
+  with_tool(() => {
+    expect run_command("run db one.txt").exit_code == 0
+    check_concurrent(first, second, reads: ["show db"])
+  })
+}
+
+test "whatever fails, a root is saved whole or not at all" with scenarios {
+  source = "begin a\nbegin a/b\nwrite a/b x 1\ncommit a/b\ndelete a k\nwrite a y 2\ncommit a"
+  with_tool(() => {
+    expect run_command("run db one.txt").exit_code == 0
+    check_all_or_nothing("run db -", input: source, reads: ["show db"])
+  })
+}
+
+test "whatever fails, a new store keeps every root that was reported as saved" with scenarios {
+  set_time_limit(120s)
+  padding = ".".repeat(batch_bytes)  // Each root is then in a batch of its own.
+  source = [1, 2, 3]
+    .map(n => "begin t{n}\nadd t{n} x 1\nread t{n} {padding}\nadd t{n} y 1\ncommit t{n}\n")
+    .join("")
+  with_tool(() => {
+    printed = simulate(() => run_command("run db -", input: source)).stdout
+    scenarios.power_loss()
+    _ = run_lines([])
+    states = ["", "x 1\ny 1\n", "x 2\ny 2\n", "x 3\ny 3\n"]
+    expect states[printed.count("-> saved")..].has(run_command("show db").stdout)
+  })
+}
+
+test "damage to an earlier commit is reported, and not passed over" with scenarios {
+  with_tool(() => {
+    _ = run_lines(["begin a", "write a k precious", "commit a"])
+    _ = run_lines(["begin a", "write a later 1", "commit a"])
+    for path in ["db/log.0", "db/log.1"] {
+      saved = scenarios.read_file_bytes(path) else panic("the log has two files")
+      scenarios.write_file(path, saved.replace("precious", "previous"))
+    }
+
+    for command in ["show db", "run db one.txt"] {
+      result = run_command(command)
+      expect result.exit_code == 1 and result.stdout == "" and result.stderr.contains("damaged")
+    }
   })
 }
