@@ -53,6 +53,7 @@ data Node {
   state: State = :planned,
   awaited: Set<Id> = Set(),  // The required children that are open or have failed.
   failed_child: Id? = none,  // The first required child to fail.
+  is_doomed: Bool = false,   // It's the failure unit of a required transaction that has failed.
 }
 
 pub type Family { nodes: List<Node> }
@@ -66,6 +67,7 @@ pub fn Family.new(members: [Member]) -> Family {
 
 pub fn Family.span(self, id: Id) -> Span { @nodes[id].member.span }
 pub fn Family.parent(self, id: Id) -> Id { @nodes[id].member.parent }
+pub fn Family.is_root(self, id: Id) -> Bool { @parent(id) == world }
 pub fn Family.state(self, id: Id) -> State { @nodes[id].state }
 pub fn Family.is_open(self, id: Id) -> Bool { @state(id) is :open }
 pub fn Family.failed_child(self, id: Id) -> Id? { @nodes[id].failed_child }
@@ -80,6 +82,29 @@ pub fn Family.lineage(self, id: Id) -> List<Id> {
 
   line
 }
+
+// Returns the sibling of `id` that is `other` or one of its ancestors, if there is one.
+pub fn Family.sibling_containing(self, id: Id, other: Span) -> Id? {
+  parent = @parent(id)
+  if other.id == parent or not @span(parent).contains(other) or @span(id).contains(other) {
+    return none
+  }
+
+  var at = other.id
+  while @parent(at) != parent { at = @parent(at) }
+  at
+}
+
+// Returns the highest transaction that can't commit if this one fails. That's the nearest optional
+// one among it and its ancestors, or else its root.
+pub fn Family.failure_unit(self, id: Id) -> Id {
+  var at = id
+  while @nodes[at].member.is_required { at = @parent(at) }
+  at
+}
+
+// Returns whether an earlier failure means that this transaction's work can never be saved.
+pub fn Family.is_doomed(self, id: Id) -> Bool { @lineage(id).any(at => @nodes[at].is_doomed) }
 
 // Returns how many required children stand in the way of this transaction's commit.
 pub fn Family.awaited_count(self, id: Id) -> Size { @nodes[id].awaited.size }
@@ -112,5 +137,7 @@ pub fn Family.abort(edit self, id: Id) {
 
   if member.is_required and @failed_child(member.parent) is none {
     @nodes[member.parent].failed_child = id
+    unit = @failure_unit(id)
+    @nodes[unit].is_doomed = true
   }
 }

@@ -95,6 +95,34 @@ test "a parent commits without an optional child that's open" with scenarios {
     """))
 }
 
+test "a deadlock through family ties costs only an optional parcel" with scenarios {
+  with_tool(() => expect_transcript("""
+    1: begin east -> ok
+    2: begin west -> ok
+    3: write east dock east -> ok
+    4: write west crane west -> ok
+    5: begin east/toys optional -> ok
+    6: begin east/toys/scan -> ok
+    7: begin west/books -> ok
+    8: read east/toys/scan crane -> waits for west
+    9: read west/books dock -> waits for east
+    deadlock: west/books wants dock from east; east/toys/scan wants crane from west
+    east/toys failed: it lost a deadlock
+    8: read east/toys/scan crane -> skipped
+    10: commit east -> saved
+    9: read west/books dock -> "east"
+    11: commit west/books -> passed to west
+    12: commit west -> saved
+
+    Outcome
+      east: committed
+        toys (optional): failed, as it lost a deadlock
+          scan: discarded with its parent
+      west: committed
+        books: committed
+    """))
+}
+
 test "a sum that can't be made fails its transaction" with scenarios {
   with_tool(() => expect_transcript("""
     1: begin a -> ok

@@ -1,4 +1,5 @@
 // Puts a run into words: a line for each thing that happens, and then the outcome tree.
+import ./deadlock { Link }
 import ./family { Id, world }
 import ./schedule { Cause, Event, Obstacle, Outcome, Run }
 import ./script { Script, Step }
@@ -10,6 +11,8 @@ pub fn add_event(edit out: Text, script: Script, event: Event) {
       out.add("{step.line}: {step.text} -> {outcome_text(script, step, outcome)}\n")
     }
     :stopped(tx, cause) => out.add("{script.name(tx)} failed: {cause_text(script, cause)}\n")
+    :deadlock(cycle) =>
+      out.add("deadlock: {cycle.map(link => link_text(script, link)).join("; ")}\n")
     :published(_, _) => {}
   }
 }
@@ -41,6 +44,12 @@ fn obstacle_text(script: Script, obstacle: Obstacle) -> Text {
   }
 }
 
+fn link_text(script: Script, link: Link) -> Text {
+  step = script.steps[link.step]
+  request = step.request() else panic("a link is a wait for a lock")
+  "{script.name(step.tx)} wants {script.keys[request.key]} from {script.name(link.holder)}"
+}
+
 fn cause_text(script: Script, cause: Cause) -> Text {
   match cause {
     :aborted => "the script aborted it"
@@ -48,6 +57,7 @@ fn cause_text(script: Script, cause: Cause) -> Text {
     :not_a_number(key) => "{script.keys[key]} isn't a 64-bit whole number"
     :overflow(key) => "{script.keys[key]} would overflow"
     :child_failed(child) => "its required child {script.name(child)} failed"
+    :deadlock => "it lost a deadlock"
     :parent_committed => "it was still open when its parent committed"
     :unfinished => "it was still open when the script ended"
   }

@@ -1,5 +1,6 @@
 // Takes a script's steps through the engine. Of the steps that can run, the earliest in the script
 // always runs next. A step that has to wait holds up only its own transaction's later steps.
+import ./deadlock { Link }
 import ./engine { Ending, Engine, KeyId, Request }
 import ./family { Id, world }
 import ./record { Mode }
@@ -13,6 +14,7 @@ pub type Cause =
   | not_a_number(KeyId)
   | overflow(KeyId)
   | child_failed(Id)
+  | deadlock
   | parent_committed
   | unfinished
 
@@ -27,7 +29,8 @@ pub type Outcome =
 
 pub type Event =
   | step(StepId, Outcome)
-  | stopped(Id, Cause)       // A transaction failed, and not at a step of its own.
+  | stopped(Id, Cause)  // A transaction failed, and not at a step of its own.
+  | deadlock(List<Link>)
   | published(KeyId, Text?)  // A root committed this value.
 
 data Progress {
@@ -116,7 +119,12 @@ fn Run.attempt(edit self, at: StepId) {
     @offer(@progress[child].abort)
   }
 
-  if step.request() is some(request) { @offer_lock(request.key) }
+  request = step.request() else return
+  @offer_lock(request.key)
+  while @engine.family.is_open(step.tx)
+      and deadlock.after_grant(@engine, @waits, step.tx, request.key) is some(cycle) {
+    @break_deadlock(cycle)
+  }
 }
 
 // Returns what the step has to wait for, if anything.
@@ -141,7 +149,18 @@ fn Run.start_waiting(edit self, at: StepId, obstacle: Obstacle) {
   step = @script.steps[at]
   @events.push(:step(at, :waits(obstacle)))
   @progress[step.tx].waiting = at
-  if step.request() is some(request) { @waits.add(@engine.family, step.tx, request, at) }
+  request = step.request() else return
+  @waits.add(@engine.family, step.tx, request, at)
+  while @engine.family.is_open(step.tx)
+      and deadlock.after_wait(@engine, @waits, step.tx, request) is some(cycle) {
+    @break_deadlock(cycle)
+  }
+}
+
+fn Run.break_deadlock(edit self, take cycle: List<Link>) {
+  victim = deadlock.choose_victim(@engine, @script, cycle)
+  @events.push(:deadlock(cycle))
+  @stop(victim, :deadlock)
 }
 
 // Takes the transaction's waiting step, if it has one, out of the queue for its lock.
@@ -203,6 +222,11 @@ fn Run.access(edit self, tx: Id, key: KeyId, access: Access) -> Outcome {
   :done
 }
 
+fn Run.stop(edit self, tx: Id, cause: Cause) {
+  @events.push(:stopped(tx, cause))
+  @fail_transaction(tx, cause)
+}
+
 fn Run.fail_transaction(edit self, tx: Id, take cause: Cause) {
   ending = @engine.abort(tx)
   @note_failure(tx, cause)
@@ -236,9 +260,6 @@ fn Run.follow_up(edit self, tx: Id, ending: Ending) {
 // They all go at once, so that no waiting step runs only because the script has ended.
 fn Run.abort_open_roots(edit self) {
   for tx in world + 1..@progress.size {
-    if @engine.family.is_open(tx) {
-      @events.push(:stopped(tx, :unfinished))
-      @fail_transaction(tx, :unfinished)
-    }
+    if @engine.family.is_open(tx) { @stop(tx, :unfinished) }
   }
 }

@@ -3,8 +3,9 @@
 // A lock can only go to one family at a time, so each step is listed under its transaction and
 // under every ancestor. That finds a lock's next taker without retrying all who want it.
 import sorted { SortedSet }
-import ./engine { Request }
+import ./engine { KeyId, Request }
 import ./family { Family, Id, world }
+import ./record { Mode }
 import ./script { StepId }
 
 pub type Waits { by_family: List<Map<Request, SortedSet<StepId>>> }
@@ -30,4 +31,14 @@ pub fn Waits.remove(edit self, family: Family, tx: Id, request: Request, step: S
 // Returns the earliest step with this request, among `head` and its descendants.
 pub fn Waits.first(self, head: Id, request: Request) -> StepId? {
   (try @by_family[head].get(request)).first()
+}
+
+pub fn Waits.has_any(self, head: Id) -> Bool { not @by_family[head].is_empty() }
+
+// Returns the locks that `head` and its descendants are waiting for.
+pub fn Waits.requests(self, head: Id) -> List<Request> { @by_family[head].keys() }
+
+// Returns how many of `head` and its descendants are waiting for the key.
+pub fn Waits.count(self, head: Id, key: KeyId) -> Int {
+  Mode.all.sum(mode => @by_family[head].get(Request { key, mode })?.size() else 0)
 }

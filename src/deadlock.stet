@@ -1,0 +1,95 @@
+// Finds deadlocks, and chooses who loses.
+//
+// A lock only comes free for another branch of the tree once the holder's whole branch has ended,
+// and a branch can't end while anyone in it is waiting. So a deadlock is a cycle of siblings, or of
+// roots, in which someone in each one's family waits for a lock that's held in the next one's. The
+// waiter and the holder within a family needn't be the same transaction.
+//
+// Each deadlock is broken as it forms, so a search only has to look at what the last step changed.
+import ./engine { Engine, KeyId, Request }
+import ./family { Id }
+import ./script { Script, StepId }
+import ./waits { Waits }
+
+// One wait in a deadlock.
+pub data Link { step: StepId, holder: Id }
+
+// Returns a deadlock that `tx` has closed by starting to wait.
+pub fn after_wait(engine: Engine, waits: Waits, tx: Id, request: Request) -> List<Link>? {
+  for head in engine.family.lineage(tx) {
+    if cycle_through(engine, waits, head, [request]) is some(cycle) { return cycle }
+  }
+
+  none
+}
+
+// Returns a deadlock that `tx` has closed by taking a lock that others are waiting for.
+pub fn after_grant(engine: Engine, waits: Waits, tx: Id, key: KeyId) -> List<Link>? {
+  for head in engine.family.lineage(tx) {
+    is_wanted_outside = waits.count(engine.family.parent(head), key) > waits.count(head, key)
+    if is_wanted_outside
+        and cycle_through(engine, waits, head, waits.requests(head)) is some(cycle) {
+      return cycle
+    }
+  }
+
+  none
+}
+
+// Someone in the family of `from` waits for a lock in a sibling's family.
+data Edge { from: Id, link: Link }
+
+// Returns a shortest cycle among `start` and its siblings that leaves it by one of `requests`.
+fn cycle_through(engine: Engine, waits: Waits, start: Id, requests: [Request]) -> List<Link>? {
+  var reached_by = Map<Id, Edge>(), visited = 0
+  explore(engine, waits, start, requests, edit reached_by)
+  while not reached_by.has(start) {
+    if visited == reached_by.size { return none }
+    head = reached_by.key_at(visited)
+    explore(engine, waits, head, waits.requests(head), edit reached_by)
+    visited += 1
+  }
+
+  var cycle = List<Link>(), at = start
+  while cycle.is_empty() or at != start {
+    edge = reached_by[at]
+    cycle.push(edge.link)
+    at = edge.from
+  }
+
+  cycle.reverse()
+  cycle
+}
+
+// Adds the siblings of `head` that stand in the way of these requests, and have waits of their own.
+fn explore(
+  engine: Engine,
+  waits: Waits,
+  head: Id,
+  requests: [Request],
+  edit reached_by: Map<Id, Edge>,
+) {
+  for request in requests {
+    for holder in engine.blockers(head, request) {
+      sibling = engine.family.sibling_containing(head, holder) else continue
+      if not waits.has_any(sibling) or reached_by.has(sibling) { continue }
+      step = waits.first(head, request) else panic("someone in the family made the request")
+      reached_by[sibling] = Edge { from: head, link: Link { step, holder: holder.id } }
+    }
+  }
+}
+
+// Returns whom to abort. The loss of any waiter or holder removes its link, and the victim is all
+// that would fall with it, so that no doomed ancestor is left holding locks.
+pub fn choose_victim(engine: Engine, script: Script, cycle: [Link]) -> Id {
+  family = engine.family
+  var candidates = List<Id>()
+  for link in cycle {
+    candidates.push(family.failure_unit(script.steps[link.step].tx))
+    candidates.push(family.failure_unit(link.holder))
+  }
+
+  candidates.max_by(
+    tx => (family.is_doomed(tx), not family.is_root(tx), script.transactions[tx].line)
+  ) else panic("a cycle has links")
+}

@@ -1,0 +1,63 @@
+import ./schedule { Run }
+import ./script as scripts
+
+// Runs steps that are separated by semicolons, and returns who lost a deadlock.
+fn victims(steps: Str) -> Text {
+  script = scripts.parse(steps.replace(";", "\n"))
+  var run = Run.new(script, List<Text?>.filled(script.keys.size, none)), names = List<Text>()
+  while run.advance() is some(events) {
+    for event in events {
+      if event is :stopped(tx, :deadlock) { names.push(script.name(tx)) }
+    }
+  }
+
+  names.join(" ")
+}
+
+const two_roots = "begin a; begin b; write a x 1; write b y 1"
+
+test "the root that began last loses, whoever closes the cycle" {
+  expect victims("{two_roots}; read a y; read b x") == "b"
+  expect victims("{two_roots}; read b x; read a y") == "b"
+  expect victims("{two_roots}; begin c; write c z 1; read c x; read a y; read b z") == "c"
+}
+
+test "a chain of waits isn't a deadlock, and nor is a parent's wait for its child" {
+  expect victims("{two_roots}; begin c; read c y; read b x") == ""
+  expect victims("begin a; write a x 1; begin a/p; write a/p y 1; read a y; write a/p x 2") == ""
+}
+
+test "siblings who both read and then write deadlock" {
+  steps = "read a/p x; read a/q x; write a/p x 1; write a/q x 1"
+  expect victims("begin a; begin a/p optional; begin a/q; {steps}") == "a/p"
+  expect victims("begin a; begin a/p; begin a/q; {steps}") == "a"
+}
+
+test "a cycle can run through holders who aren't waiting" {
+  expect victims(
+    "begin a; begin b; begin a/holds; begin a/waits; begin b/holds; begin b/waits;"
+      + "write a/holds x 1; write b/holds y 1; read a/waits y; read b/waits x"
+  ) == "b"
+}
+
+test "an optional holder is given up before a root" {
+  expect victims(
+    "begin a; begin a/p optional; begin b; write a/p x 1; write b y 1; read a y; read b x"
+  ) == "a/p"
+}
+
+test "work that can't commit anyway is given up first" {
+  doomed = "begin a/p; begin a/p/q; abort a/p/q"
+  expect victims("{two_roots}; {doomed}; begin b/r optional; read a y; read b/r x") == "a"
+}
+
+test "taking a lock can close a cycle, with no new wait" {
+  waits = "{two_roots}; begin c; read c z; write b z 1; begin a/p; read a y"
+  expect victims(waits) == "" and victims("{waits}; read a/p z") == "b"
+}
+
+test "one wait can close several cycles" {
+  expect victims(
+    "begin a; begin b; begin c; write a x 1; read b y; read c y; read b x; read c x; write a y 1"
+  ) == "b c"
+}
