@@ -123,6 +123,43 @@ test "a deadlock through family ties costs only an optional parcel" with scenari
     """))
 }
 
+test "a replacement waits for its original, and begins only if that fails" with scenarios {
+  with_tool(() => expect_transcript("""
+    1: begin ship -> ok
+    2: begin ship/xray optional -> ok
+    3: write ship/xray result blurred -> ok
+    4: begin ship/dog optional replaces ship/xray -> waits for ship/xray
+    9: abort ship/xray -> ok
+    4: begin ship/dog optional replaces ship/xray -> ok
+    5: read ship/dog result -> no value
+    6: begin ship/hand replaces ship/dog -> waits for ship/dog
+    10: commit ship/dog -> passed to ship
+    6: begin ship/hand replaces ship/dog -> not needed
+    7: abort ship/hand -> skipped
+    8: commit ship -> saved
+
+    Outcome
+      ship: committed
+        xray (optional): failed, as the script aborted it
+        dog (optional, replaces xray): committed
+        hand (replaces dog): never began
+    """))
+}
+
+test "a replacement is required unless it says otherwise" with scenarios {
+  with_tool(() => {
+    printed = run_lines([
+      "begin a",
+      "begin a/b optional",
+      "abort a/b",
+      "begin a/c replaces a/b",
+      "commit a",
+      "abort a/c",
+    ])
+    expect printed.contains("5: commit a -> failed: its required child a/c failed")
+  })
+}
+
 test "a sum that can't be made fails its transaction" with scenarios {
   with_tool(() => expect_transcript("""
     1: begin a -> ok

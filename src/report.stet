@@ -28,6 +28,7 @@ fn outcome_text(script: Script, step: Step, outcome: Outcome) -> Text {
     :waits(obstacle) => "waits for {obstacle_text(script, obstacle)}"
     :failed(:aborted) => "ok"
     :failed(cause) => "failed: {cause_text(script, cause)}"
+    :not_needed => "not needed"
     :skipped => "skipped"
   }
 }
@@ -39,7 +40,7 @@ fn value_text(value: Text?) -> Text {
 
 fn obstacle_text(script: Script, obstacle: Obstacle) -> Text {
   match obstacle {
-    :holder(tx) => script.name(tx)
+    :holder(tx) | :original(tx) => script.name(tx)
     :required_children(count) => count.with_noun("required child", "required children")
   }
 }
@@ -67,12 +68,25 @@ fn cause_text(script: Script, cause: Cause) -> Text {
 pub fn add_tree(edit out: Text, run: Run) {
   out.add("\nOutcome\n")
   for tx in world + 1..run.script.transactions.size {
-    transaction = run.script.transactions[tx]
-    path = transaction.name.split('/').list()
-    is_optional = path.size > 1 and not transaction.member.is_required
-    role = if is_optional { " (optional)" } else { "" }
-    out.add("{"  ".repeat(path.size)}{path[path.size - 1]}{role}: {fate(run, tx)}\n")
+    indent = "  ".repeat(run.script.name(tx).count("/") + 1)
+    out.add("{indent}{last_name(run.script, tx)}{role(run.script, tx)}: {fate(run, tx)}\n")
   }
+}
+
+fn last_name(script: Script, tx: Id) -> Str {
+  name = script.name(tx)
+  name.cut_last('/').1 else name
+}
+
+fn role(script: Script, tx: Id) -> Text {
+  transaction = script.transactions[tx]
+  var notes = List<Text>()
+  if transaction.member.parent != world and not transaction.member.is_required {
+    notes.push("optional")
+  }
+
+  if transaction.replaces is some(original) { notes.push("replaces {last_name(script, original)}") }
+  if notes.is_empty() { "" } else { " ({notes.join(", ")})" }
 }
 
 fn fate(run: Run, tx: Id) -> Text {

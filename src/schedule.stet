@@ -18,14 +18,15 @@ pub type Cause =
   | parent_committed
   | unfinished
 
-pub type Obstacle = holder(Id) | required_children(Size)
+pub type Obstacle = holder(Id) | required_children(Size) | original(Id)
 
 pub type Outcome =
   | done
   | value(Text?)     // What was read, or the sum.
   | waits(Obstacle)  // The step gets another outcome later.
   | failed(Cause)
-  | skipped  // Its transaction isn't open.
+  | not_needed  // The transaction that it would have replaced didn't fail.
+  | skipped     // Its transaction isn't open.
 
 pub type Event =
   | step(StepId, Outcome)
@@ -137,6 +138,10 @@ fn Run.obstacle(self, at: StepId) -> Obstacle? {
     return :holder(@engine.blockers(step.tx, request)[0].id)
   }
 
+  if step.action is :begin(child) and @script.transactions[child].replaces is some(original) {
+    if family.is_open(original) { return :original(original) }
+  }
+
   if step.action is :commit and family.failed_child(step.tx) is none {
     awaited = family.awaited_count(step.tx)
     if awaited > 0 { return :required_children(awaited) }
@@ -185,7 +190,13 @@ fn Run.offer_lock(edit self, key: KeyId) {
 fn Run.perform(edit self, at: StepId) -> Outcome {
   step = @script.steps[at]
   match step.action {
-    :begin(child) => @engine.begin(child)
+    :begin(child) => {
+      if @script.transactions[child].replaces is some(original) {
+        if @engine.family.state(original) is not :failed { return :not_needed }
+      }
+
+      @engine.begin(child)
+    }
     :access(key, access) => return @access(step.tx, key, access)
     :abort => return :failed(:aborted)
     :commit => {

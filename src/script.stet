@@ -14,7 +14,7 @@ pub data Step { line: Int, text: Text, tx: Id, action: Action }
 // A step's position in its script.
 pub type StepId = Size
 
-pub data Transaction { name: Text, member: Member, line: Int }
+pub data Transaction { name: Text, member: Member, line: Int, replaces: Id? }
 
 pub data Script {
   transactions: List<Transaction>,  // By id, so the first is the world.
@@ -43,6 +43,7 @@ pub type Problem =
   | not_begun(Text)
   | already_begun(Text)
   | already_ended(Text)
+  | not_replaceable(Text)
   | bad_amount(Text)
 
 pub fn Problem.message(self) -> Text {
@@ -54,6 +55,7 @@ pub fn Problem.message(self) -> Text {
     :not_begun(name) => "no earlier line begins {name}"
     :already_begun(name) => "an earlier line begins {name}"
     :already_ended(name) => "an earlier line commits or aborts {name}"
+    :not_replaceable(name) => "only an optional sibling can be replaced, and {name} isn't one"
     :bad_amount(word) => "{word} isn't a 64-bit whole number"
   }
 }
@@ -61,7 +63,7 @@ pub fn Problem.message(self) -> Text {
 pub data Mistake { line: Int, problem: Problem }
 
 table Verb | operands: Str {
-  begin    | "NAME [optional]"
+  begin    | "NAME [optional] [replaces NAME]"
   read     | "NAME KEY"
   check    | "NAME KEY VALUE"
   write    | "NAME KEY VALUE"
@@ -73,7 +75,7 @@ table Verb | operands: Str {
 
 fn Verb.misuse(self) -> Problem { :expected("{@name} {@operands}") }
 
-data Declared { draft: Draft, line: Int, has_ended: Bool = false }
+data Declared { draft: Draft, line: Int, replaces: Size? = none, has_ended: Bool = false }
 
 // Until `finish`, a transaction is known by its position in `declared`.
 type Parser { declared: Map<Text, Declared>, keys: Set<Text>, steps: List<Step> }
@@ -139,19 +141,27 @@ fn Parser.find_running(self, name: Str) -> Size {
   at
 }
 
+fn Parser.find_replaceable(self, name: Str, parent: Size) -> Size {
+  at = @declared.position(name) else fail Problem.not_begun(name)
+  draft = @declared.value_at(at).draft
+  if draft.parent != parent or draft.is_required { fail Problem.not_replaceable(name) }
+  at
+}
+
 fn Parser.declare(edit self, line: Int, name: Str, parent: Size, options: Str) -> Size {
   if @declared.has(name) { fail Problem.already_begun(name) }
-  is_required = match options.words().list() {
-    [] => parent != world
-    ["optional"] if parent != world => false
-    else => fail if parent == world {
-      Problem.expected("only a name for a root")
-    } else {
-      Verb.begin.misuse()
-    }
+  if parent == world and not options.is_empty() { fail Problem.expected("only a name for a root") }
+
+  words = options.words().list()
+  is_optional = words.first() == "optional"
+  replaces: Size? = match words[Int(is_optional)..] {
+    [] => none
+    ["replaces", original] => @find_replaceable(original, parent)
+    else => fail Verb.begin.misuse()
   }
 
-  @declared[name] = Declared { draft: Draft { parent, is_required }, line }
+  draft = Draft { parent, is_required: parent != world and not is_optional }
+  @declared[name] = Declared { draft, line, replaces }
   @declared.size - 1
 }
 
@@ -166,7 +176,8 @@ fn Parser.finish(take self) -> Script {
   members = family.arrange(declared.map((_, entry) => entry.draft))
   var transactions = List<Transaction>()
   for at, (name, entry) in declared.into_list() {
-    transactions.push(Transaction { name, member: members[at], line: entry.line })
+    replaces = entry.replaces.map(original => members[original].span.id)
+    transactions.push(Transaction { name, member: members[at], line: entry.line, replaces })
   }
 
   transactions.sort_by_int(transaction => transaction.member.span.id)

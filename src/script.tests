@@ -45,24 +45,27 @@ fn complaint(lines: Str) -> Text {
 }
 
 test complaint {
-  ""                            => "nothing"
-  "launch a"                    => "2: there's no step called launch"
-  "begin"                       => "2: expected begin NAME [optional]"
-  "begin a/b maybe"             => "2: expected begin NAME [optional]"
-  "begin b optional"            => "2: expected only a name for a root"
-  "begin a"                     => "2: an earlier line begins a"
-  "begin b/c"                   => "2: no earlier line begins b"
-  "begin /b"                    => "2: the name /b has an empty part"
-  "begin a/"                    => "2: the name a/ has an empty part"
-  "read b k"                    => "2: no earlier line begins b"
-  "read a"                      => "2: expected read NAME KEY"
-  "delete a k v"                => "2: expected delete NAME KEY"
-  "write a k"                   => "2: expected write NAME KEY VALUE"
-  "commit a now"                => "2: expected commit NAME"
-  "add a k 1.5"                 => "2: 1.5 isn't a 64-bit whole number"
-  "add a k 9223372036854775808" => "2: 9223372036854775808 isn't a 64-bit whole number"
-  "commit a\nabort a"           => "3: an earlier line commits or aborts a"
-  "abort a\nbegin a/b"          => "3: an earlier line commits or aborts a"
+  ""                                  => "nothing"
+  "launch a"                          => "2: there's no step called launch"
+  "begin"                             => "2: expected begin NAME [optional] [replaces NAME]"
+  "begin a/b maybe"                   => "2: expected begin NAME [optional] [replaces NAME]"
+  "begin b optional"                  => "2: expected only a name for a root"
+  "begin a/c replaces a/b"            => "2: no earlier line begins a/b"
+  "begin a/b\nbegin a/c replaces a/b" => "3: only an optional sibling can be replaced, and a/b isn't one"
+  "begin a/c replaces a"              => "2: only an optional sibling can be replaced, and a isn't one"
+  "begin a"                           => "2: an earlier line begins a"
+  "begin b/c"                         => "2: no earlier line begins b"
+  "begin /b"                          => "2: the name /b has an empty part"
+  "begin a/"                          => "2: the name a/ has an empty part"
+  "read b k"                          => "2: no earlier line begins b"
+  "read a"                            => "2: expected read NAME KEY"
+  "delete a k v"                      => "2: expected delete NAME KEY"
+  "write a k"                         => "2: expected write NAME KEY VALUE"
+  "commit a now"                      => "2: expected commit NAME"
+  "add a k 1.5"                       => "2: 1.5 isn't a 64-bit whole number"
+  "add a k 9223372036854775808"       => "2: 9223372036854775808 isn't a 64-bit whole number"
+  "commit a\nabort a"                 => "3: an earlier line commits or aborts a"
+  "abort a\nbegin a/b"                => "3: an earlier line commits or aborts a"
 }
 
 expect parse(concat(["begin a\nwrite a k ", [u8(0xff)]])) fails Mistake {
