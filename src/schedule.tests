@@ -1,3 +1,5 @@
+import ./model { Expected, Model, is_within, parent_of }
+import ./random_scripts
 import ./script as scripts
 
 // Returns each step's line and outcome, in the order that they happen.
@@ -35,4 +37,83 @@ test "an abort doesn't wait behind its transaction's step" {
 test "a step that's still waiting when the script ends never runs" {
   expect outcomes("begin a\nbegin b\nwrite a k 1\nwrite b k 2\ncommit b")[3..]
     == [(4, :waits(:holder(1))), (4, :skipped), (5, :skipped)]
+}
+
+fn as_expected(outcome: Outcome) -> Expected {
+  match outcome {
+    :done => :done
+    :value(value) => :value(value)
+    :waits(_) => :waits
+    :failed(_) => :failed
+    :not_needed => :not_needed
+    :skipped => :skipped
+  }
+}
+
+// The engine chooses among deadlocks and victims, so the model checks its choice and follows it.
+fn check_deadlock(plain: Model, script: Script, cycle: [Link], victim: Str) {
+  expect plain.is_deadlocked() and plain.is_open(victim) and not plain.required.has(victim)
+
+  var parties = List<Text>()
+  for at, link in cycle {
+    (waiter, holder) = (plain.lines[link.step].actor, script.name(link.holder))
+    expect plain.waiting.has(link.step) and plain.blockers(link.step).has(holder)
+
+    var branch = holder
+    while not is_within(waiter, parent_of(branch)) { branch = parent_of(branch) }
+    expect is_within(plain.lines[cycle[(at + 1) % cycle.size].step].actor, branch)
+    parties.append([waiter, holder])
+  }
+
+  expect parties.any(party => is_within(party, victim))
+}
+
+// Runs a random script beside the model, and returns how many deadlocks it had.
+fn check_against_model(seed: Int) -> Int {
+  lines = random_scripts.generate(seed)
+  script = scripts.parse(lines.map(line => line.text()).join("\n"))
+  var run = Run.new(script, List<Text?>.filled(script.keys.size, none))
+  var plain = Model { lines }, saved = List<Text?>.filled(script.keys.size, none), deadlocks = 0
+  while run.advance() is some(events) {
+    if events[0] is :stopped(_, :unfinished) { expect plain.next_step() is none }
+    for position, event in events {
+      match event {
+        :step(at, outcome) => {
+          expect plain.next_step() == at
+          expect as_expected(outcome) == plain.take_step(at)
+        }
+        :deadlock(cycle) => {
+          :stopped(victim, :deadlock) = events[position + 1] else panic("a deadlock has a victim")
+          check_deadlock(plain, script, cycle, script.name(victim))
+          deadlocks += 1
+        }
+        :stopped(tx, :parent_committed) => expect plain.states[script.name(tx)] is :failed
+        :stopped(tx, _) => plain.abort(script.name(tx))
+        :published(key, value) => saved[key] = value
+      }
+    }
+
+    expect not plain.is_deadlocked()
+    expect saved == script.keys.map(key => plain.seen_by("", key))
+  }
+
+  expect plain.finished.size == lines.size and plain.is_serial()
+  for tx in world + 1..script.transactions.size {
+    expect plain.states.get(script.name(tx)) == match run.engine.family.state(tx) {
+      :planned => none
+      :open => panic("the run is over")
+      :committed => :committed
+      :failed => :failed
+      :discarded => :gone
+    }
+  }
+
+  deadlocks
+}
+
+test "a random script does what the model does" (seed: u32) { _ = check_against_model(seed) }
+
+test "so do a thousand fixed scripts, which have many deadlocks" {
+  set_time_limit(120s)
+  expect List.filled_by(1000, seed => check_against_model(seed)).sum() > 300
 }

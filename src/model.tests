@@ -1,0 +1,188 @@
+// A slow model of the rules in SPEC.md and README.md. It uses names and plain lists, and nothing of
+// the engine's. The database is the transaction with the empty name.
+import ./random_scripts { Line }
+
+pub type Expected = done | value(Text?) | waits | failed | not_needed | skipped
+
+pub type State = open | committed | failed | gone
+pub data Lock { holder: Text, key: Text, is_write: Bool }
+pub data Action { key: Text, value: Text?, is_write: Bool }
+
+pub data Model {
+  lines: List<Line>,
+  finished: Set<Int> = Set(),
+  waiting: Set<Int> = Set(),
+  reached: Set<Text> = Set.of<Text>([""]),  // Those whose `begin` has run, or has been skipped.
+  states: Map<Text, State> = Map.of_pairs([("", State.open)]),
+  required: Set<Text> = Set(),
+  locks: List<Lock> = [],
+  histories: Map<Text, List<Action>> = Map.of_pairs([("", List<Action>())]),
+}
+
+pub fn parent_of(name: Str) -> Str { name[..name.find_last('/') else 0] }
+
+pub fn is_within(name: Str, ancestor: Str) -> Bool {
+  ancestor == "" or name == ancestor or name.starts_with("{ancestor}/")
+}
+
+pub fn Model.is_open(self, name: Str) -> Bool { @states.get(name) == :open }
+
+fn Model.has_required_child(self, name: Str, state: State) -> Bool {
+  @required.any(child => parent_of(child) == name and @states[child] == state)
+}
+
+// Returns the last value that the transaction wrote or was passed, or else what its parent sees.
+pub fn Model.seen_by(self, name: Str, key: Str) -> Text? {
+  if @histories[name].last_where(action => action.is_write and action.key == key) is some(write) {
+    return write.value
+  }
+
+  if name == "" { none } else { @seen_by(parent_of(name), key) }
+}
+
+fn wanted_lock(line: Line) -> Lock? {
+  match line.verb {
+    :read(key) | :check(key, _) => Lock { holder: line.actor, key, is_write: false }
+    :write(key, _) | :delete(key) | :add(key, _) => Lock { holder: line.actor, key, is_write: true }
+    else => none
+  }
+}
+
+pub fn Model.blockers(self, at: Int) -> List<Text> {
+  wanted = wanted_lock(@lines[at]) else return []
+  @locks
+    .filter(lock => lock.key == wanted.key and (lock.is_write or wanted.is_write))
+    .filter(lock => not is_within(wanted.holder, lock.holder))
+    .map(lock => lock.holder)
+}
+
+fn Model.must_wait(self, at: Int) -> Bool {
+  actor = @lines[at].actor
+  @is_open(actor) and match @lines[at].verb {
+    :begin(_, _, some(original)) => @is_open(original)
+    :commit => @has_required_child(actor, :open) and not @has_required_child(actor, :failed)
+    else => not @blockers(at).is_empty()
+  }
+}
+
+// Returns the earliest step that can run, or that hasn't yet been found to wait.
+pub fn Model.next_step(self) -> Int? {
+  var held_up = Set<Text>()
+  for at, line in @lines {
+    if @finished.has(at) or not @reached.has(line.actor) { continue }
+    if held_up.has(line.actor) and line.verb is not :abort { continue }
+    if not (@waiting.has(at) and @must_wait(at)) { return at }
+    held_up.add(line.actor)
+  }
+
+  none
+}
+
+pub fn Model.take_step(edit self, at: Int) -> Expected {
+  if @must_wait(at) {
+    @waiting.add(at)
+    return :waits
+  }
+
+  line = copy @lines[at]
+  @waiting.swap_remove(at)
+  @finished.add(at)
+  if line.verb is :begin(child, _, _) { @reached.add(child) }
+  if not @is_open(line.actor) { return :skipped }
+
+  if wanted_lock(line) is some(lock) { @locks.push(lock) }
+  result = @act(line)
+  if result is :failed { @abort(line.actor) }
+  result
+}
+
+fn Model.act(edit self, line: Line) -> Expected {
+  actor = line.actor
+  match line.verb {
+    :begin(child, is_optional, replaces) => {
+      if replaces is some(original) and @states.get(original) != :failed { return :not_needed }
+      @states[child] = :open
+      @histories[child] = []
+      if actor != "" and not is_optional { @required.add(child) }
+    }
+    :read(key) => return :value(@read(actor, key))
+    :check(key, value) => if @read(actor, key) != value { return :failed }
+    :write(key, value) => @write(actor, key, value)
+    :delete(key) => @write(actor, key, none)
+    :add(key, amount) => {
+      number = (@read(actor, key) else "0").to_int() else return :failed
+      @write(actor, key, "{number + amount}")
+      return :value("{number + amount}")
+    }
+    :abort => return :failed
+    :commit => {
+      if @has_required_child(actor, :failed) { return :failed }
+      @commit(actor)
+    }
+  }
+
+  :done
+}
+
+fn Model.read(edit self, name: Str, key: Str) -> Text? {
+  value = @seen_by(name, key)
+  @histories[name].push(Action { key, value, is_write: false })
+  value
+}
+
+fn Model.write(edit self, name: Str, key: Str, value: Text?) {
+  @histories[name].push(Action { key, value, is_write: true })
+}
+
+fn Model.commit(edit self, name: Str) {
+  for child in @states.keys() {
+    if parent_of(child) == name and @is_open(child) { @abort(child) }
+  }
+
+  @states[name] = :committed
+  history = copy @histories[name]
+  @histories[parent_of(name)].append(history)
+  for edit lock in @locks {
+    if lock.holder == name { lock.holder = parent_of(name) }
+  }
+}
+
+pub fn Model.abort(edit self, name: Str) {
+  @locks.retain(lock => not is_within(lock.holder, name))
+  for other in @states.keys() {
+    if is_within(other, name) and @states[other] != :failed { @states[other] = :gone }
+  }
+
+  @states[name] = :failed
+}
+
+// Returns whether `name` can't commit until `other` has ended.
+fn Model.waits_for(self, name: Str, other: Str) -> Bool {
+  if parent_of(other) == name { return true }
+  if is_within(name, other) { return false }
+  @waiting.any(
+    at => @lines[at].actor == name and @blockers(at).any(holder => is_within(holder, other))
+  )
+}
+
+// Lets everyone finish who is waiting for nobody, and returns whether anyone is left.
+pub fn Model.is_deadlocked(self) -> Bool {
+  var left = @states.keys().filter(name => name != "" and @is_open(name))
+  while left.find_last_where(name => not left.any(other => @waits_for(name, other))) is some(at) {
+    _ = left.remove(at)
+  }
+
+  not left.is_empty()
+}
+
+// Replays the committed work one transaction at a time, and returns whether each read sees the
+// same. This doesn't depend on the model's rules for locks.
+pub fn Model.is_serial(self) -> Bool {
+  var values = Map<Text, Text?>()
+  for action in @histories[""] {
+    if action.is_write { values[action.key] = action.value }
+    if (values.get(action.key) else none) != action.value { return false }
+  }
+
+  true
+}

@@ -1,0 +1,81 @@
+// Makes valid scripts that are small and crowded, so that their steps often conflict.
+import random
+
+pub type Verb =
+  | begin(child: Text, is_optional: Bool, replaces: Text?)
+  | read(Text)
+  | check(Text, Text)
+  | write(Text, Text)
+  | delete(Text)
+  | add(Text, Int)
+  | commit
+  | abort
+
+// `actor` takes the step. It's empty for the beginning of a root.
+pub data Line { actor: Text, verb: Verb }
+
+pub fn Line.text(self) -> Text {
+  match @verb {
+    :begin(child, is_optional, replaces) => {
+      var text = "begin {child}"
+      if is_optional { text.add(" optional") }
+      if replaces is some(original) { text.add(" replaces {original}") }
+      text
+    }
+    :read(key) => "read {@actor} {key}"
+    :check(key, value) => "check {@actor} {key} {value}"
+    :write(key, value) => "write {@actor} {key} {value}"
+    :delete(key) => "delete {@actor} {key}"
+    :add(key, amount) => "add {@actor} {key} {amount}"
+    :commit => "commit {@actor}"
+    :abort => "abort {@actor}"
+  }
+}
+
+pub fn generate(seed: Int) -> List<Line> {
+  var rng = random.new(seed), lines = List<Line>()
+  var running = List<Text>(), optional_children = List<(Text, Text)>()
+  key_count = 1 + rng.below(6)
+  head_start = rng.below(16)  // These first steps only grow the tree.
+  for n in 0..10 + rng.below(90) {
+    roll = if n < head_start { rng.below(30) } else { rng.below(100) }
+    if running.is_empty() or roll < 8 {
+      lines.push(Line { actor: "", verb: :begin("t{n}", false, none) })
+      running.push("t{n}")
+      continue
+    }
+
+    at = rng.below(running.size)
+    actor = copy running[at]
+    key = "k{rng.below(key_count)}"
+    verb: Verb = match roll {
+      8..=29 => {
+        child = "{actor}/t{n}"
+        is_optional = rng.below(2) == 0
+        sibling = optional_children.last_where(((parent, _)) => parent == actor)
+        replaces: Text? = if rng.below(3) == 0 { sibling.map(pair => pair.1) } else { none }
+        running.push(child)
+        if is_optional { optional_children.push((actor, child)) }
+        :begin(child, is_optional, replaces)
+      }
+      30..=54 => :read(key)
+      55..=56 => :check(key, "0")
+      57..=68 => :write(key, "{n}")
+      69 => :write(key, "word")
+      70..=72 => :delete(key)
+      73..=82 => :add(key, n)
+      83..=86 => :abort
+      else => :commit
+    }
+
+    if verb is :commit | :abort { _ = running.remove(at) }
+    lines.push(Line { actor, verb })
+  }
+
+  // Most scripts finish what they began, with children ahead of their parents.
+  for actor in reverse running {
+    if rng.below(20) > 0 { lines.push(Line { actor, verb: :commit }) }
+  }
+
+  lines
+}
