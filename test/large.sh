@@ -1,0 +1,49 @@
+#!/bin/sh
+# Runs large scripts through the built program, $PROGRAM, in an empty folder.
+set -eu
+
+# 200,000 roots in a row, which is enough for the log to make a checkpoint. Two runs go at once.
+awk 'BEGIN {
+  for (i = 0; i < 200000; i++) {
+    printf "begin s%d\nbegin s%d/p\nwrite s%d/p parcel%d cleared at the desk\n", i, i, i, i
+    printf "add s%d/p duty 1\ncommit s%d/p\ncommit s%d\n", i, i, i
+  }
+}' > roots
+"$PROGRAM" run roots.db roots > first &
+other_run=$!
+"$PROGRAM" run roots.db roots > second
+wait "$other_run"
+"$PROGRAM" show roots.db > shown
+test "$(wc -l < shown)" -eq 200001
+grep -qx 'duty 400000' shown
+
+# Two roots with 100,000 open children each, who all want one key.
+awk 'BEGIN {
+  for (r = 0; r < 2; r++) {
+    printf "begin r%d\n", r
+    for (i = 0; i < 100000; i++) printf "begin r%d/p%d\nadd r%d/p%d duty 1\n", r, i, r, i
+    printf "commit r%d\n", r
+  }
+  for (r = 1; r >= 0; r--) for (i = 0; i < 100000; i++) printf "commit r%d/p%d\n", r, i
+}' | "$PROGRAM" run wide.db - > out
+test "$("$PROGRAM" show wide.db)" = 'duty 200000'
+
+# A tree that's 2,000 deep.
+awk 'BEGIN {
+  name = "a"
+  for (i = 0; i < 2000; i++) {
+    names[i] = name
+    printf "begin %s\nadd %s depth 1\n", name, name
+    name = name "/a"
+  }
+  for (i = 0; i < 2000; i++) printf "commit %s\n", names[i]
+}' | "$PROGRAM" run deep.db - > out
+test "$("$PROGRAM" show deep.db)" = 'depth 2000'
+
+# One deadlock among 3,000 roots, which costs just one of them.
+awk 'BEGIN {
+  for (i = 0; i < 3000; i++) printf "begin t%d\nwrite t%d k%d mine\n", i, i, i
+  for (i = 1; i <= 3000; i++) printf "read t%d k%d\ncommit t%d\n", i % 3000, i - 1, i % 3000
+}' | "$PROGRAM" run ring.db - > out
+test "$(grep -c '^deadlock: ' out)" -eq 1
+test "$("$PROGRAM" show ring.db | wc -l)" -eq 2999
