@@ -58,9 +58,10 @@ pub fn Engine.write(edit self, tx: Id, key: KeyId, take value: Text?) {
   @records[key].write(@family.span(tx), value)
 }
 
-// Passes the transaction's versions and locks to its parent. It may have no required child that's
-// open or failed.
+// Passes the transaction's versions and locks to its parent.
 pub fn Engine.commit(edit self, tx: Id) -> Ending {
+  proved require @family.awaited_count(tx) == 0
+
   var ending = Ending {}
   span = @family.span(tx)
   for descendant in tx + 1..span.end {

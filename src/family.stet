@@ -57,9 +57,26 @@ data Node {
 }
 
 pub type Family { nodes: List<Node> }
+  claim every id, node in @nodes {
+    node.member.span.id == id and node.member.parent < @nodes.size
+  }
+  claim every id, node in @nodes {
+    if is_unsettled(node) { @nodes[node.member.parent].awaited.has(id) }
+  }
 
-// `members` has to be in the order of their ids.
+  // No committed parent has a required child that's open or failed.
+  claim every node in @nodes {
+    if is_unsettled(node) { @nodes[node.member.parent].state is not :committed }
+  }
+
+spec fn is_unsettled(node: Node) -> Bool {
+  node.member.is_required and node.state is :open | :failed
+}
+
 pub fn Family.new(members: [Member]) -> Family {
+  require every id, member in members { member.span.id == id and member.parent < members.size }
+  require not members[world].is_required
+
   var nodes = members.map(member => Node { member })
   nodes[world].state = :open
   Family { nodes }
@@ -118,7 +135,8 @@ pub fn Family.begin(edit self, id: Id) {
 }
 
 pub fn Family.commit(edit self, id: Id) {
-  require id != world, @is_open(id), @awaited_count(id) == 0
+  require id != world, @is_open(id)
+  proved require @awaited_count(id) == 0
 
   parent = @parent(id)
   @nodes[id].state = :committed
@@ -128,6 +146,14 @@ pub fn Family.commit(edit self, id: Id) {
 // Fails the transaction, and discards its descendants.
 pub fn Family.abort(edit self, id: Id) {
   require id != world, @is_open(id)
+  claim @nodes.size == old @nodes.size
+  claim every other, node in @nodes {
+    if id <= other < @span(id).end {
+      node.state is :planned | :failed | :discarded
+    } else {
+      node.state == (old @nodes)[other].state
+    }
+  }
 
   member = @nodes[id].member
   @nodes[id].state = :failed

@@ -188,6 +188,8 @@ fn Run.offer_lock(edit self, key: KeyId) {
 
 // Takes a step that has nothing to wait for. If it fails, the caller aborts its transaction.
 fn Run.perform(edit self, at: StepId) -> Outcome {
+  proved require @obstacle(at) is none and @engine.family.is_open(@script.steps[at].tx)
+
   step = @script.steps[at]
   match step.action {
     :begin(child) => {
