@@ -29,6 +29,10 @@ pub fn Engine.new(members: [Member], take values: List<Text?>) -> Engine {
   Engine { family: Family.new(members), records, held: List.filled(members.size, Set<KeyId>()) }
 }
 
+pub spec fn Engine.is_free_for(self, tx: Id, key: KeyId, mode: Mode) -> Bool {
+  tx < @family.size() and key < @records.size and @records[key].is_free_for(@family.span(tx), mode)
+}
+
 pub fn Engine.allows(self, tx: Id, request: Request) -> Bool {
   @records[request.key].allows(@family.span(tx), request.mode)
 }
@@ -42,19 +46,17 @@ pub fn Engine.begin(edit self, tx: Id) { @family.begin(tx) }
 
 pub fn Engine.read(edit self, tx: Id, key: KeyId) -> Text? {
   require @family.is_open(tx)
+  proved require @is_free_for(tx, key, :reading)
 
   @held[tx].add(key)
-
-  // allow(slow-guard): the test stops at the first two holders who aren't related.
   @records[key].read(@family.span(tx))
 }
 
 pub fn Engine.write(edit self, tx: Id, key: KeyId, take value: Text?) {
   require tx != world, @family.is_open(tx)
+  proved require @is_free_for(tx, key, :writing)
 
   @held[tx].add(key)
-
-  // allow(slow-guard): the test stops at the first two holders who aren't related.
   @records[key].write(@family.span(tx), value)
 }
 

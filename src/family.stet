@@ -82,6 +82,7 @@ pub fn Family.new(members: [Member]) -> Family {
   Family { nodes }
 }
 
+pub spec fn Family.size(self) -> Int { @nodes.size }
 pub fn Family.span(self, id: Id) -> Span { @nodes[id].member.span }
 pub fn Family.parent(self, id: Id) -> Id { @nodes[id].member.parent }
 pub fn Family.is_root(self, id: Id) -> Bool { @parent(id) == world }

@@ -1,6 +1,6 @@
 // One key's versions and locks, under Moss's rules for nested transactions: a transaction may take
 // a lock if every conflicting holder is itself or an ancestor.
-import ./family { Span }
+import ./family { Span, world }
 
 pub type Mode = reading | writing
 
@@ -8,14 +8,35 @@ pub type Mode = reading | writing
 // to hold the write lock.
 pub data Version { owner: Span, value: Text? }
 
-pub type Record {
-  // The first is the world's, which is the committed one. Each owner is an ancestor of the next.
-  versions: List<Version>,
-  readers: Set<Span>,
+pub type Record { pub readonly versions: List<Version>, pub readonly readers: Set<Span> }
+  // The first version is the committed one, and each owner is an ancestor of the next.
+  claim @versions.size > 0 and @versions[0].owner.id == world
+  claim every j in 0..@versions.size {
+    every i in 0..j { is_above(@versions[i].owner, @versions[j].owner) }
+  }
+
+  // No writer shares the key with a reader from another branch of the tree.
+  claim every version in @versions {
+    every reader in @readers { are_related(version.owner, reader) }
+  }
+
+spec fn is_above(a: Span, b: Span) -> Bool { a.id < b.id and b.end <= a.end }
+pub spec fn is_at_or_above(a: Span, b: Span) -> Bool { a.id <= b.id and b.end <= a.end }
+
+// In a tree, two spans overlap only if one contains the other.
+spec fn are_related(a: Span, b: Span) -> Bool { a.id < b.end and b.id < a.end }
+
+// Every holder of a lock that conflicts with `mode` is `tx` or one of its ancestors.
+pub spec fn Record.is_free_for(self, tx: Span, mode: Mode) -> Bool {
+  (every version in @versions { is_at_or_above(version.owner, tx) })
+    and (mode is :reading or every reader in @readers { is_at_or_above(reader, tx) })
 }
 
-pub fn Record.new(world: Span, take committed: Text?) -> Record {
-  Record { versions: [Version { owner: world, value: committed }], readers: Set() }
+// `everyone` is the world's span.
+pub fn Record.new(everyone: Span, take committed: Text?) -> Record {
+  require everyone.id == world
+
+  Record { versions: [Version { owner: everyone, value: committed }], readers: Set() }
 }
 
 pub fn Record.newest(self) -> read Version { @versions[@versions.size - 1] }
@@ -23,6 +44,8 @@ pub fn Record.newest(self) -> read Version { @versions[@versions.size - 1] }
 // Returns the transaction whose family, meaning itself and its descendants, may take the lock now.
 // It's none if nobody may, as when two siblings are reading and one wants to write.
 pub fn Record.heir(self, mode: Mode) -> Span? {
+  claim if result is some(heir) { @is_free_for(heir, mode) }
+
   var deepest = @newest().owner
   if mode is :reading { return deepest }
   for reader in @readers {
@@ -37,6 +60,11 @@ pub fn Record.heir(self, mode: Mode) -> Span? {
 }
 
 pub fn Record.allows(self, tx: Span, mode: Mode) -> Bool {
+  claim if result { @is_free_for(tx, mode) }
+
+  // A reader inherits its ancestors' write locks.
+  claim if mode is :reading and @is_free_for(tx, mode) { result }
+
   @heir(mode) is some(heir) and heir.contains(tx)
 }
 
@@ -58,7 +86,12 @@ pub fn Record.blockers(self, tx: Span, mode: Mode) -> List<Span> {
 
 // Takes the read lock, and returns the value that `tx` sees.
 pub fn Record.read(edit self, tx: Span) -> Text? {
-  require @allows(tx, :reading)
+  proved require @is_free_for(tx, :reading)
+  claim result == @newest().value and is_at_or_above(@newest().owner, tx)
+  claim @versions == old @versions
+  claim every reader: Span {
+    @readers.has(reader) == (reader == tx or (old @readers).has(reader))
+  }
 
   @readers.add(tx)
   @newest().value
@@ -66,26 +99,45 @@ pub fn Record.read(edit self, tx: Span) -> Text? {
 
 // Takes the write lock, and makes `value` the version that `tx` owns.
 pub fn Record.write(edit self, tx: Span, take value: Text?) {
-  require @allows(tx, :writing)
+  proved require @is_free_for(tx, :writing)
+  claim @newest() == Version { owner: tx, value: old value }
 
-  if @newest().owner == tx { _ = @versions.pop() }
-  @versions.push(Version { owner: tx, value })
+  put_version(edit @versions, Version { owner: tx, value })
 }
 
 // Gives a committing child's version and locks to its parent, and returns whether it had a version.
-// The child's descendants have to have ended.
 pub fn Record.pass_up(edit self, child: Span, parent: Span) -> Bool {
+  require parent.id < child.id, parent.contains(child)
+  require @newest().owner.id < child.id or @newest().owner == child  // Its descendants have ended.
+  claim result == ((old self).newest().owner == child)
+  claim if result {
+    @newest() == Version { owner: parent, value: (old self).newest().value }
+  } else {
+    @versions == old @versions
+  }
+
+  claim if (old @readers).has(child) { @readers.has(parent) }
+
   if @readers.swap_remove(child) { @readers.add(parent) }
   if @newest().owner != child { return false }
 
   version = @versions.pop() else panic("the child has a version")
-  if @newest().owner == parent { _ = @versions.pop() }
-  @versions.push(Version { owner: parent, value: version.value })
+  put_version(edit @versions, Version { owner: parent, value: version.value })
   true
+}
+
+// Adds a version after its owner's ancestors', in place of any that the owner had.
+fn put_version(edit versions: List<Version>, take version: Version) {
+  require versions[versions.size - 1].owner.contains(version.owner)
+
+  if versions[versions.size - 1].owner.id == version.owner.id { _ = versions.pop() }
+  versions.push(version)
 }
 
 // Removes an aborted transaction's version and locks. Its descendants' have to be removed first.
 pub fn Record.release(edit self, tx: Span) {
+  require tx.id != world, @newest().owner.id <= tx.id
+
   @readers.swap_remove(tx)
-  if @newest().owner == tx { _ = @versions.pop() }
+  if @newest().owner.id == tx.id { _ = @versions.pop() }
 }

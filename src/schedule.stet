@@ -4,7 +4,7 @@ import ./deadlock { Link }
 import ./engine { Ending, Engine, KeyId, Request }
 import ./family { Id, world }
 import ./record { Mode }
-import ./script { Access, Script, StepId }
+import ./script { Access, Script, Step, StepId }
 import ./waits { Waits }
 
 // Why a transaction failed.
@@ -186,9 +186,19 @@ fn Run.offer_lock(edit self, key: KeyId) {
   }
 }
 
+// The step gets its lock fairly, and doesn't commit over a required child.
+spec fn is_safe(engine: Engine, step: Step) -> Bool {
+  step.tx < engine.family.size() and match step.action {
+    :access(key, access) => engine.is_free_for(step.tx, key, access.mode())
+    :commit =>
+      engine.family.awaited_count(step.tx) == 0 or engine.family.failed_child(step.tx) is not none
+    :begin(_) | :abort => true
+  }
+}
+
 // Takes a step that has nothing to wait for. If it fails, the caller aborts its transaction.
 fn Run.perform(edit self, at: StepId) -> Outcome {
-  proved require @obstacle(at) is none and @engine.family.is_open(@script.steps[at].tx)
+  proved require at < @script.steps.size and is_safe(@engine, @script.steps[at])
 
   step = @script.steps[at]
   match step.action {
@@ -215,6 +225,8 @@ fn Run.perform(edit self, at: StepId) -> Outcome {
 }
 
 fn Run.access(edit self, tx: Id, key: KeyId, access: Access) -> Outcome {
+  proved require @engine.is_free_for(tx, key, access.mode())
+
   match access {
     :read => return :value(@engine.read(tx, key))
     :write(value) => @engine.write(tx, key, value)

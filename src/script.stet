@@ -5,6 +5,13 @@ import ./record { Mode }
 
 pub type Access = read | check(Text) | write(Text) | delete | add(Int)
 
+pub fn Access.mode(self) -> Mode {
+  match self {
+    :read | :check(_) => :reading
+    :write(_) | :delete | :add(_) => :writing
+  }
+}
+
 pub type Action = begin(Id) | access(KeyId, Access) | commit | abort
 
 // `tx` takes the step. A `begin` is the parent's step, so it keeps its place among the parent's
@@ -27,12 +34,7 @@ pub fn Script.name(self, tx: Id) -> Str { @transactions[tx].name }
 // Returns the lock that the step needs, if it needs one.
 pub fn Step.request(self) -> Request? {
   :access(key, access) = @action else return none
-  mode: Mode = match access {
-    :read | :check(_) => :reading
-    :write(_) | :delete | :add(_) => :writing
-  }
-
-  Request { key, mode }
+  Request { key, mode: access.mode() }
 }
 
 pub type Problem =
