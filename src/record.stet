@@ -102,6 +102,11 @@ pub fn Record.write(edit self, tx: Span, take value: Text?) {
   proved require @is_free_for(tx, :writing)
   claim @newest() == Version { owner: tx, value: old value }
 
+  // Its ancestors keep their versions, for an abort to bring back.
+  claim every at, version in old @versions {
+    version.owner.id == tx.id or (at < @versions.size - 1 and @versions[at] == version)
+  }
+
   put_version(edit @versions, Version { owner: tx, value })
 }
 
@@ -116,6 +121,11 @@ pub fn Record.pass_up(edit self, child: Span, parent: Span) -> Bool {
     @versions == old @versions
   }
 
+  claim every version in @versions {
+    version.owner == parent or (version.owner.id != child.id and (old @versions).has(version))
+  }
+
+  claim if parent.id != world { @versions[0] == (old @versions)[0] }
   claim if (old @readers).has(child) { @readers.has(parent) }
 
   if @readers.swap_remove(child) { @readers.add(parent) }
@@ -134,9 +144,21 @@ fn put_version(edit versions: List<Version>, take version: Version) {
   versions.push(version)
 }
 
+// It has the versions in `before`, except for those of the transactions in `first..end`.
+pub spec fn Record.is_without(self, before: Record, first: Int, end: Int) -> Bool {
+  @versions.size <= before.versions.size and every at, version in before.versions {
+    if first <= version.owner.id < end {
+      at >= @versions.size
+    } else {
+      at < @versions.size and @versions[at] == version
+    }
+  }
+}
+
 // Removes an aborted transaction's version and locks. Its descendants' have to be removed first.
 pub fn Record.release(edit self, tx: Span) {
   require tx.id != world, @newest().owner.id <= tx.id
+  claim @is_without(old self, tx.id, tx.id + 1)
 
   @readers.swap_remove(tx)
   if @newest().owner.id == tx.id { _ = @versions.pop() }
