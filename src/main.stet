@@ -31,6 +31,8 @@ fn print(text: Str) {
 
 // Prints a part of a run, once the commits that it reports are on the disk.
 fn save_and_print(edit database: Store, take changes: List<Change>, text: Str) {
+  claim before print(_) { (old changes).is_empty() or Store.save returned _ }
+
   if not changes.is_empty() {
     database.save(changes) catch e { fail Failure.store_failed("can't save: {e.detail()}") }
   }
@@ -39,6 +41,8 @@ fn save_and_print(edit database: Store, take changes: List<Change>, text: Str) {
 }
 
 fn run_script(folder: Path, steps: Script) {
+  claim never uses print except [save_and_print]
+
   var database = Store.open(folder) catch e {
     fail Failure.store_failed("can't open the store: {e}")
   }

@@ -36,6 +36,8 @@ pub fn Store.get(self, key: Str) -> Text? { @values.get(key) }
 
 // Makes all of the changes or none. They're on the disk when it returns.
 pub fn Store.save(edit self, take changes: List<Change>) {
+  claim if succeeds { wal.BlockingLog.append returned _ }
+
   batch = Batch { changes }
   @log.append(bytes.encode(batch))
   apply(edit @values, batch)
