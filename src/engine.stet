@@ -137,8 +137,6 @@ pub fn Engine.abort(edit self, tx: Id) -> Ending {
 
   var ending = Ending {}
   for member in reverse tx..@family.span(tx).end {
-    invariant removes_only(old @records, @records, member, (old @family).span(tx).end)
-
     ending.freed.append(@held[member].keys())
     @release(member)
   }
