@@ -16,3 +16,17 @@ SPEC.md leaves these open. Each has the answer that the program gives today.
 4. What commits is what would have happened had the transactions run one at a time, and no child waits for its own ancestor's lock.
 5. Nobody is left waiting in a deadlock, and nobody is aborted for one that isn't there.
 6. A root that was reported as committed survives a crash or a power cut. No root is ever saved in part, and nothing else is saved.
+
+## Other rules
+- A name is used once in a script, and no step of a transaction may come after its own `commit` or `abort`. Its children's steps may.
+- The steps of a transaction that has failed or never began are skipped, and printed as such.
+- `add` fails its transaction if the value isn't a 64-bit whole number, or the sum wouldn't be.
+- Only an optional child of the same parent can be replaced. Several siblings may replace the same one, and a replacement that's optional can be replaced in turn.
+- A failed transaction gives up its read locks too, so what a failed `check` saw may change before its root commits.
+- A reader doesn't queue behind a writer who is waiting.
+- A deadlock's victim is the nearest optional transaction at or above a waiter or holder in the cycle, or else its root. It isn't tried again.
+- When the script ends, all open roots are aborted together, so no waiting step runs because of it.
+- Commits are saved in batches, each before its lines are printed. After a crash, a failed save or lost output, the store has the run's first few root commits: all that were printed, and perhaps more.
+- Commands on one store take turns. A `run` waits for any other command, and a `show` waits for a `run`.
+- `show` sorts keys by their bytes, and fails if there's no store. The first save to a new store prints a notice on standard error.
+- A damaged store is refused. The exception is damage to the last batch before a crash, which can't be told from a write that was cut short, and is dropped.

@@ -274,3 +274,13 @@ test "damage to an earlier commit is reported, and not passed over" with scenari
     }
   })
 }
+
+const example: [u8] = embed "../examples/consignment.txt"
+const example_output: [u8] = embed "../examples/consignment.out"
+
+test "the README's example" with scenarios {
+  with_tool(() => {
+    expect run_command("run desk -", input: example).stdout.bytes == example_output
+    expect run_command("show desk") == CommandResult { stdout: "duty 42\ntoys searched by hand\n" }
+  })
+}
