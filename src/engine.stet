@@ -1,7 +1,7 @@
 // Nested transactions over a set of keys, in memory. Nothing here waits: a caller asks whether a
 // step is allowed before it takes it.
 import ./family { Family, Id, Member, Span, world }
-import ./record { Mode, Record }
+import ./record { Mode, Record, is_at_or_above }
 
 // A key's position among those that the engine was given.
 pub type KeyId = Size
@@ -55,6 +55,8 @@ pub fn Engine.begin(edit self, tx: Id) { @family.begin(tx) }
 pub fn Engine.read(edit self, tx: Id, key: KeyId) -> Text? {
   require @family.is_open(tx)
   proved require @is_free_for(tx, key, :reading)
+  claim result == (old @records)[key].newest().value
+  claim is_at_or_above((old @records)[key].newest().owner, @family.span(tx))
 
   @held[tx].add(key)
   @records[key].read(@family.span(tx))
