@@ -2,7 +2,8 @@
 // the engine's. The database is the transaction with the empty name.
 import ./random_scripts { Line }
 
-pub type Expected = done | value(Text?) | waits | failed | not_needed | skipped
+pub type Reason = aborted | check_failed(found: Text?) | not_a_number | overflow | child_failed
+pub type Expected = done | value(Text?) | waits | failed(Reason) | not_needed | skipped
 
 pub type State = open | committed | failed | gone
 pub data Lock { holder: Text, key: Text, is_write: Bool }
@@ -16,7 +17,12 @@ pub data Model {
   states: Map<Text, State> = Map.of_pairs([("", State.open)]),
   required: Set<Text> = Set(),
   locks: List<Lock> = [],
-  histories: Map<Text, List<Action>> = Map.of_pairs([("", List<Action>())]),
+  histories: Map<Text, List<Action>>,
+}
+
+pub fn Model.new(lines: List<Line>, stored: Map<Text, Text>) -> Model {
+  earlier_work = stored.map((key, value) => Action { key, value, is_write: true })
+  Model { lines, histories: Map.of_pairs([("", earlier_work)]) }
 }
 
 pub fn parent_of(name: Str) -> Str { name[..name.find_last('/') else 0] }
@@ -92,7 +98,7 @@ pub fn Model.take_step(edit self, at: Int) -> Expected {
 
   if wanted_lock(line) is some(lock) { @locks.push(lock) }
   result = @act(line)
-  if result is :failed { @abort(line.actor) }
+  if result is :failed(_) { @abort(line.actor) }
   result
 }
 
@@ -106,17 +112,22 @@ fn Model.act(edit self, line: Line) -> Expected {
       if actor != "" and not is_optional { @required.add(child) }
     }
     :read(key) => return :value(@read(actor, key))
-    :check(key, value) => if @read(actor, key) != value { return :failed }
+    :check(key, value) => {
+      found = @read(actor, key)
+      if found != value { return :failed(:check_failed(found)) }
+    }
     :write(key, value) => @write(actor, key, value)
     :delete(key) => @write(actor, key, none)
     :add(key, amount) => {
-      number = (@read(actor, key) else "0").to_int() else return :failed
-      @write(actor, key, "{number + amount}")
-      return :value("{number + amount}")
+      number = (@read(actor, key) else "0").to_int() else return :failed(:not_a_number)
+      sum = i128(number) + amount
+      if sum < Int.min_value() or sum > Int.max_value() { return :failed(:overflow) }
+      @write(actor, key, "{sum}")
+      return :value("{sum}")
     }
-    :abort => return :failed
+    :abort => return :failed(:aborted)
     :commit => {
-      if @has_required_child(actor, :failed) { return :failed }
+      if @has_required_child(actor, :failed) { return :failed(:child_failed) }
       @commit(actor)
     }
   }

@@ -32,10 +32,35 @@ pub fn Line.text(self) -> Text {
   }
 }
 
-pub fn generate(seed: Int) -> List<Line> {
-  var rng = random.new(seed), lines = List<Line>()
+pub fn source(lines: [Line]) -> Text { lines.map(line => line.text()).join("\n") }
+
+const most_keys = 6
+const extremes = [Int.max_value(), Int.max_value() - 1, Int.min_value(), Int.min_value() + 1]
+
+// Mostly small, and otherwise at the edge of what a sum can hold.
+fn number(edit rng: random.Rng) -> Int {
+  if rng.below(6) == 0 { extremes[rng.below(extremes.size)] } else { rng.below(5) - 2 }
+}
+
+// Returns what the store holds before a script runs.
+pub fn stored_values(edit rng: random.Rng) -> Map<Text, Text> {
+  var values = Map<Text, Text>()
+  for n in 0..most_keys {
+    match rng.below(20) {
+      0..=6 => {}
+      7 => values["k{n}"] = "word"
+      8 => values["k{n}"] = "9223372036854775808"
+      else => values["k{n}"] = "{number(edit rng)}"
+    }
+  }
+
+  values
+}
+
+pub fn generate(edit rng: random.Rng) -> List<Line> {
+  var lines = List<Line>()
   var running = List<Text>(), optional_children = List<(Text, Text)>()
-  key_count = 1 + rng.below(6)
+  key_count = 1 + rng.below(most_keys)
   head_start = rng.below(16)  // These first steps only grow the tree.
   for n in 0..10 + rng.below(90) {
     roll = if n < head_start { rng.below(30) } else { rng.below(100) }
@@ -63,7 +88,8 @@ pub fn generate(seed: Int) -> List<Line> {
       57..=68 => :write(key, "{n}")
       69 => :write(key, "word")
       70..=72 => :delete(key)
-      73..=82 => :add(key, n)
+      73..=78 => :add(key, n)
+      79..=82 => :add(key, number(edit rng))
       83..=86 => :abort
       else => :commit
     }

@@ -1,3 +1,4 @@
+import random
 import ./model { Expected, Model, is_within, parent_of }
 import ./random_scripts
 import ./script as scripts
@@ -44,7 +45,12 @@ fn as_expected(outcome: Outcome) -> Expected {
     :done => :done
     :value(value) => :value(value)
     :waits(_) => :waits
-    :failed(_) => :failed
+    :failed(:aborted) => :failed(:aborted)
+    :failed(:check_failed(_, found)) => :failed(:check_failed(found))
+    :failed(:not_a_number(_)) => :failed(:not_a_number)
+    :failed(:overflow(_)) => :failed(:overflow)
+    :failed(:child_failed(_)) => :failed(:child_failed)
+    :failed(:deadlock | :parent_committed | :unfinished) => panic("no step fails for that")
     :not_needed => :not_needed
     :skipped => :skipped
   }
@@ -68,12 +74,17 @@ fn check_deadlock(plain: Model, script: Script, cycle: [Link], victim: Str) {
   expect parties.any(party => is_within(party, victim))
 }
 
-// Runs a random script beside the model, and returns how many deadlocks it had.
-fn check_against_model(seed: Int) -> Int {
-  lines = random_scripts.generate(seed)
-  script = scripts.parse(lines.map(line => line.text()).join("\n"))
-  var run = Run.new(script, List<Text?>.filled(script.keys.size, none))
-  var plain = Model { lines }, saved = List<Text?>.filled(script.keys.size, none), deadlocks = 0
+// What the random scripts have to keep reaching.
+type Sight = deadlock | overflow | not_a_number
+
+// Runs a random script beside the model, on a random store.
+fn check_against_model(seed: Int) -> List<Sight> {
+  var rng = random.new(seed), sights = List<Sight>()
+  lines = random_scripts.generate(edit rng)
+  stored = random_scripts.stored_values(edit rng)
+  script = scripts.parse(random_scripts.source(lines))
+  var saved: List<Text?> = script.keys.map(key => stored.get(key))
+  var run = Run.new(script, saved), plain = Model.new(lines, stored)
   while run.advance() is some(events) {
     if events[0] is :stopped(_, :unfinished) { expect plain.next_step() is none }
     for position, event in events {
@@ -81,11 +92,13 @@ fn check_against_model(seed: Int) -> Int {
         :step(at, outcome) => {
           expect plain.next_step() == at
           expect as_expected(outcome) == plain.take_step(at)
+          if outcome is :failed(:overflow(_)) { sights.push(:overflow) }
+          if outcome is :failed(:not_a_number(_)) { sights.push(:not_a_number) }
         }
         :deadlock(cycle) => {
           :stopped(victim, :deadlock) = events[position + 1] else panic("a deadlock has a victim")
           check_deadlock(plain, script, cycle, script.name(victim))
-          deadlocks += 1
+          sights.push(:deadlock)
         }
         :stopped(tx, :parent_committed) => expect plain.states[script.name(tx)] is :failed
         :stopped(tx, _) => plain.abort(script.name(tx))
@@ -108,12 +121,18 @@ fn check_against_model(seed: Int) -> Int {
     }
   }
 
-  deadlocks
+  sights
 }
 
 test "a random script does what the model does" (seed: u32) { _ = check_against_model(seed) }
 
-test "so do a thousand fixed scripts, which have many deadlocks" {
+test "so do a thousand fixed scripts, which reach the rare cases" {
   set_time_limit(120s)
-  expect List.filled_by(1000, seed => check_against_model(seed)).sum() > 300
+  var counts = Map<Sight, Int>()
+  for seed in 0..1000 {
+    for sight in check_against_model(seed) { counts.increment(sight) }
+  }
+
+  expect counts[:deadlock] > 300
+  expect Sight.all.all(sight => counts[sight] >= 20)
 }
