@@ -7,7 +7,7 @@ SPEC.md leaves these open. Each has the answer that the program gives today.
 - **Is a commit refused while a required child is open, or does it wait?** It waits.
 - **What becomes of a parent whose required child has failed?** It stays open and can go on working, but its commit aborts it. Only an optional child can be replaced.
 - **May a parent work while its children are open?** Yes. It waits for their locks as a sibling would, and they never wait for its locks.
-- **Who loses a deadlock?** Work that can't commit anyway, or else optional work, or else a whole root. Among equals, the one that began last.
+- **Who loses a deadlock?** Work that can't commit anyway, or else optional work, or else a whole root. Within work that can't commit, an optional child goes before a root. Among equals, it's the one whose `begin` is latest in the script.
 
 ## Rules that must always hold
 1. A child's writes reach its siblings only after it commits to their parent, and reach outsiders only when the root commits.

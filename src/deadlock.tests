@@ -61,3 +61,14 @@ test "one wait can close several cycles" {
     "begin a; begin b; begin c; write a x 1; read b y; read c y; read b x; read c x; write a y 1"
   ) == "b c"
 }
+
+test "an optional child that can't commit is given up before a root that can't" {
+  doomed = "begin b/p; abort b/p; begin a/o optional; begin a/o/q; abort a/o/q"
+  expect victims("{two_roots}; {doomed}; read a/o y; read b x") == "a/o"
+}
+
+test "the script's order says who began last, even if a `begin` was held up" {
+  held_up = "begin a; begin c; write c z 1; read a z; begin a/p optional"
+  rest = "begin b; begin b/q optional; commit c; write a/p x 1; write b/q y 1"
+  expect victims("{held_up}; {rest}; read a/p y; read b/q x") == "b/q"
+}

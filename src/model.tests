@@ -186,6 +186,41 @@ pub fn Model.is_deadlocked(self) -> Bool {
   not left.is_empty()
 }
 
+// Returns false if a required child has failed, or is bound to.
+fn Model.can_commit(self, name: Str) -> Bool {
+  @states[name] is not :failed
+    and @required.all(child => parent_of(child) != name or @can_commit(child))
+}
+
+// Returns whether the transaction's work can't be saved, whatever happens next.
+pub fn Model.is_hopeless(self, name: Str) -> Bool {
+  name != "" and (not @can_commit(name) or @is_hopeless(parent_of(name)))
+}
+
+// Returns the nearest optional transaction at or above `name`, or else its root.
+fn Model.falls_with(self, name: Str) -> Text {
+  if @required.has(name) { @falls_with(parent_of(name)) } else { name }
+}
+
+// Returns who may lose a deadlock among these waiters and holders, in the order that the script
+// begins them.
+pub fn Model.possible_victims(self, parties: [Text]) -> List<Text> {
+  var names = List<Text>()
+  for line in @lines {
+    :begin(child, _, _) = line.verb else continue
+    if parties.any(party => @falls_with(party) == child) { names.push(child) }
+  }
+
+  names
+}
+
+pub fn Model.victim(self, parties: [Text]) -> Text? {
+  var left = @possible_victims(parties)
+  if left.any(name => @is_hopeless(name)) { left.retain(name => @is_hopeless(name)) }
+  if left.any(name => parent_of(name) != "") { left.retain(name => parent_of(name) != "") }
+  left.pop()
+}
+
 // Replays the committed work one transaction at a time, and returns whether each read sees the
 // same. This doesn't depend on the model's rules for locks.
 pub fn Model.is_serial(self) -> Bool {

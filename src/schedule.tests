@@ -56,8 +56,17 @@ fn as_expected(outcome: Outcome) -> Expected {
   }
 }
 
-// The engine chooses among deadlocks and victims, so the model checks its choice and follows it.
-fn check_deadlock(plain: Model, script: Script, cycle: [Link], victim: Str) {
+// What the random scripts have to keep reaching.
+type Sight =
+  | overflow
+  | not_a_number
+  | deadlock
+  | hopeless_lost  // A victim was chosen over a later one, since it couldn't commit.
+  | optional_lost  // The same, since it was optional.
+  | latest_lost    // It was the latest of several.
+
+// The engine chooses among deadlocks, so the model checks that this is one, and who has to lose it.
+fn check_deadlock(plain: Model, script: Script, cycle: [Link], victim: Str) -> List<Sight> {
   expect plain.is_deadlocked() and plain.is_open(victim) and not plain.required.has(victim)
 
   var parties = List<Text>()
@@ -72,10 +81,18 @@ fn check_deadlock(plain: Model, script: Script, cycle: [Link], victim: Str) {
   }
 
   expect parties.any(party => is_within(party, victim))
-}
+  expect plain.victim(parties) == victim
 
-// What the random scripts have to keep reaching.
-type Sight = deadlock | overflow | not_a_number
+  var sights: List<Sight> = [:deadlock]
+  possible = plain.possible_victims(parties)
+  if possible.last() != victim {
+    sights.push(if plain.is_hopeless(victim) { :hopeless_lost } else { :optional_lost })
+  } else if possible.size > 1 {
+    sights.push(:latest_lost)
+  }
+
+  sights
+}
 
 // Runs a random script beside the model, on a random store.
 fn check_against_model(seed: Int) -> List<Sight> {
@@ -97,8 +114,7 @@ fn check_against_model(seed: Int) -> List<Sight> {
         }
         :deadlock(cycle) => {
           :stopped(victim, :deadlock) = events[position + 1] else panic("a deadlock has a victim")
-          check_deadlock(plain, script, cycle, script.name(victim))
-          sights.push(:deadlock)
+          sights.append(check_deadlock(plain, script, cycle, script.name(victim)))
         }
         :stopped(tx, :parent_committed) => expect plain.states[script.name(tx)] is :failed
         :stopped(tx, _) => plain.abort(script.name(tx))
