@@ -7,6 +7,7 @@ SPEC.md leaves these open. Each has the answer that the program gives today.
 - **Is a commit refused while a required child is open, or does it wait?** It waits.
 - **What becomes of a parent whose required child has failed?** It stays open and can go on working, but its commit aborts it. Only an optional child can be replaced.
 - **May a parent work while its children are open?** Yes. It waits for their locks as a sibling would, and they never wait for its locks.
+- **Is a cycle a deadlock if a parent's commit would end it, by discarding an optional child?** Yes. It's broken as it forms, with no look ahead in the script. So in `begin a; begin b; begin a/o optional; begin b/p optional; write a x 1; write b/p y 1; read a/o y; read b/p x; commit a`, b/p is aborted, though `commit a` would have freed it.
 - **Who loses a deadlock?** Work that can't commit anyway, or else optional work, or else a whole root. Within work that can't commit, an optional child goes before a root. Among equals, it's the one whose `begin` is latest in the script.
 
 ## Rules that must always hold
@@ -14,7 +15,7 @@ SPEC.md leaves these open. Each has the answer that the program gives today.
 2. Aborting a transaction removes all its descendants' work, and nobody else's.
 3. A parent can't commit while a required child is open or failed.
 4. What commits is what would have happened had the transactions run one at a time, and no child waits for its own ancestor's lock.
-5. Nobody is left waiting in a deadlock, and nobody is aborted for one that isn't there.
+5. Nobody is left waiting in a deadlock, and nobody is aborted for one that isn't there. There's a deadlock when the waits can't all end unless some open transaction's work is lost, by an abort or by being discarded. A root that could still commit only loses one that no commits could have ended.
 6. A root that was reported as committed survives a crash or a power cut. No root is ever saved in part, and nothing else is saved.
 
 ## Other rules
@@ -24,7 +25,7 @@ SPEC.md leaves these open. Each has the answer that the program gives today.
 - Only an optional child of the same parent can be replaced. Several siblings may replace the same one, and a replacement that's optional can be replaced in turn.
 - A failed transaction gives up its read locks too, so what a failed `check` saw may change before its root commits.
 - A reader doesn't queue behind a writer who is waiting.
-- A deadlock's victim is the nearest optional transaction at or above a waiter or holder in the cycle, or else its root. It isn't tried again.
+- A deadlock's victim is the nearest optional transaction at or above a waiter or holder in the cycle, or else its root. It isn't tried again. Cycles are broken one at a time, so one wait can cost several victims.
 - When the script ends, all open roots are aborted together, so no waiting step runs because of it.
 - Commits are saved in batches, each before its lines are printed. After a crash, a failed save or lost output, the store has the run's first few root commits: all that were printed, and perhaps more.
 - Commands on one store take turns. A `run` waits for any other command, and a `show` waits for a `run`.

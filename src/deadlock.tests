@@ -72,3 +72,15 @@ test "the script's order says who began last, even if a `begin` was held up" {
   rest = "begin b; begin b/q optional; commit c; write a/p x 1; write b/q y 1"
   expect victims("{held_up}; {rest}; read a/p y; read b/q x") == "b/q"
 }
+
+test "a cycle is a deadlock even if a later commit or abort would have ended it" {
+  cycle = "begin a; begin b; begin a/o optional; begin b/p optional;"
+    + "write a x 1; write b/p y 1; read a/o y; read b/p x"
+  expect victims("{cycle}; {each("commit", "abort")} a; commit b/p; commit b") == "b/p"
+}
+
+test "a parent that waits to replace its optional child can't commit its way out" {
+  expect victims(
+    "{two_roots}; begin a/o optional; read a/o y; begin a/r replaces a/o; commit a; read b x"
+  ) == "a/o"
+}

@@ -167,7 +167,7 @@ pub fn Model.abort(edit self, name: Str) {
   @states[name] = :failed
 }
 
-// Returns whether `name` can't commit until `other` has ended.
+// Returns whether `name` can't commit until `other` has ended, if no open child is discarded.
 fn Model.waits_for(self, name: Str, other: Str) -> Bool {
   if parent_of(other) == name { return true }
   if is_within(name, other) { return false }
@@ -176,7 +176,8 @@ fn Model.waits_for(self, name: Str, other: Str) -> Bool {
   )
 }
 
-// Lets everyone finish who is waiting for nobody, and returns whether anyone is left.
+// Lets everyone finish who is waiting for nobody, and returns whether anyone is left. If so, some
+// open transaction's work has to be lost.
 pub fn Model.is_deadlocked(self) -> Bool {
   var left = @states.keys().filter(name => name != "" and @is_open(name))
   while left.find_last_where(name => not left.any(other => @waits_for(name, other))) is some(at) {
@@ -184,6 +185,24 @@ pub fn Model.is_deadlocked(self) -> Bool {
   }
 
   not left.is_empty()
+}
+
+// Has everyone commit who can, by the real rule, which discards open optional children. Returns
+// whether `name` is then still open, so that only an abort could free it.
+pub fn Model.is_stuck(self, name: Str) -> Bool {
+  var future = copy self
+  while future.states.keys().first_where(other => future.is_free_to_end(other)) is some(next) {
+    if future.has_required_child(next, :failed) { future.abort(next) } else { future.commit(next) }
+  }
+
+  future.is_open(name)
+}
+
+fn Model.is_free_to_end(self, name: Str) -> Bool {
+  name != ""
+    and @is_open(name)
+    and not @waiting.any(at => @lines[at].actor == name and @must_wait(at))
+    and (@has_required_child(name, :failed) or not @has_required_child(name, :open))
 }
 
 // Returns false if a required child has failed, or is bound to.

@@ -64,6 +64,9 @@ type Sight =
   | hopeless_lost  // A victim was chosen over a later one, since it couldn't commit.
   | optional_lost  // The same, since it was optional.
   | latest_lost    // It was the latest of several.
+  | sound_root_lost
+  | avoidable  // Commits that discard optional children would have ended the deadlock.
+  | complete   // The script had a deadlock, and a step to end each transaction.
 
 // The engine chooses among deadlocks, so the model checks that this is one, and who has to lose it.
 fn check_deadlock(plain: Model, script: Script, cycle: [Link], victim: Str) -> List<Sight> {
@@ -89,6 +92,15 @@ fn check_deadlock(plain: Model, script: Script, cycle: [Link], victim: Str) -> L
     sights.push(if plain.is_hopeless(victim) { :hopeless_lost } else { :optional_lost })
   } else if possible.size > 1 {
     sights.push(:latest_lost)
+  }
+
+  // A root that could still commit is never lost to a cycle that commits could have ended.
+  is_sound_root = parent_of(victim) == "" and not plain.is_hopeless(victim)
+  if is_sound_root {
+    expect plain.is_stuck(victim)
+    sights.push(:sound_root_lost)
+  } else if not parties.any(party => plain.is_stuck(party)) {
+    sights.push(:avoidable)
   }
 
   sights
@@ -127,6 +139,14 @@ fn check_against_model(seed: Int) -> List<Sight> {
   }
 
   expect plain.finished.size == lines.size and plain.is_serial()
+
+  // Whatever a deadlock is taken to be, a script that ends all that it begins leaves nobody
+  // waiting.
+  if lines.count(line => line.verb is :commit | :abort) == script.transactions.size - 1 {
+    expect not run.causes.any((_, cause) => cause is :unfinished)
+    if sights.has(:deadlock) { sights.push(:complete) }
+  }
+
   for tx in world + 1..script.transactions.size {
     expect plain.states.get(script.name(tx)) == match run.engine.family.state(tx) {
       :planned => none
