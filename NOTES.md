@@ -3,6 +3,7 @@
 ## Open questions
 SPEC.md leaves these open. Each has the answer that the program gives today.
 
+- **Should the reason for a child's failure stay true until its root commits?** It doesn't, as a failed child gives up its read locks. Say x and y are both `free`, an optional child of root a fails `check x taken`, and one of root b fails `check y taken`. Their replacements can write `y taken` and `x taken`, and both roots are saved, which running the whole of a and the whole of b in either order never gives. A script prevents that by having the parent `read` the key. Passing a failed child's read locks to its parent would prevent it always, but discarded work would then hold others up.
 - **Does a parent wait for an optional child?** No. Its commit discards the optional children that are still open.
 - **Is a commit refused while a required child is open, or does it wait?** It waits.
 - **What becomes of a parent whose required child has failed?** It stays open and can go on working, but its commit aborts it. Only an optional child can be replaced.
@@ -14,7 +15,7 @@ SPEC.md leaves these open. Each has the answer that the program gives today.
 1. A child's writes reach its siblings only after it commits to their parent, and reach outsiders only when the root commits.
 2. Aborting a transaction removes all its descendants' work, and nobody else's.
 3. A parent can't commit while a required child is open or failed.
-4. What commits is what would have happened had the transactions run one at a time, and no child waits for its own ancestor's lock.
+4. What commits is what would have happened had the committed transactions run one at a time, in the order that they committed, with the failed ones left out. At each of its steps, even a transaction that fails has only seen what it would have seen running alone, after the work that its ancestors and the store had by then. A failure has no place in that order, so its cause may no longer hold when a replacement runs or the root commits. No child waits for its own ancestor's lock.
 5. Nobody is left waiting in a deadlock, and nobody is aborted for one that isn't there. There's a deadlock when the waits can't all end unless some open transaction's work is lost, by an abort or by being discarded. A root that could still commit only loses one that no commits could have ended.
 6. A root that was reported as committed survives a crash or a power cut. No root is ever saved in part, and nothing else is saved.
 
@@ -23,7 +24,6 @@ SPEC.md leaves these open. Each has the answer that the program gives today.
 - The steps of a transaction that has failed or never began are skipped, and printed as such.
 - `add` fails its transaction if the value isn't a 64-bit whole number, or the sum wouldn't be.
 - Only an optional child of the same parent can be replaced. Several siblings may replace the same one, and a replacement that's optional can be replaced in turn.
-- A failed transaction gives up its read locks too, so what a failed `check` saw may change before its root commits.
 - A reader doesn't queue behind a writer who is waiting.
 - A deadlock's victim is the nearest optional transaction at or above a waiter or holder in the cycle, or else its root. It isn't tried again. Cycles are broken one at a time, so one wait can cost several victims.
 - When the script ends, all open roots are aborted together, so no waiting step runs because of it.

@@ -227,6 +227,35 @@ test "only what roots commit is there for the next run" with scenarios {
   })
 }
 
+// Each root takes its key if a check finds that the other's is free. Returns what's then stored.
+fn take_unless_taken(first_steps: [Str]) -> Text {
+  _ = run_lines(["begin s", "write s x free", "write s y free", "commit s"])
+  _ = run_lines(
+    ["begin a", "begin b"] + first_steps + [
+      "begin a/o optional",
+      "begin b/o optional",
+      "check a/o x taken",
+      "check b/o y taken",
+      "begin a/r replaces a/o",
+      "begin b/r replaces b/o",
+      "write a/r y taken",
+      "write b/r x taken",
+      "commit a/r",
+      "commit b/r",
+      "commit a",
+      "commit b",
+    ]
+  )
+  run_command("show db").stdout
+}
+
+test "what a failed check saw may change, unless its parent has read the key too" with scenarios {
+  with_tool(() => {
+    expect take_unless_taken([]) == "x taken\ny taken\n"
+    expect take_unless_taken(["read a x", "read b y"]) == "x free\ny taken\n"
+  })
+}
+
 test "two commands at once act as if one ran after the other" with scenarios {
   commands = ["run db one.txt", "show db"]
   (first, second) = (commands[each(0..2)], commands[each(0..2)])

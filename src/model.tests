@@ -240,11 +240,16 @@ pub fn Model.victim(self, parties: [Text]) -> Text? {
   left.pop()
 }
 
-// Replays the committed work one transaction at a time, and returns whether each read sees the
-// same. This doesn't depend on the model's rules for locks.
-pub fn Model.is_serial(self) -> Bool {
+// Returns the work that each of the transaction's ancestors has so far, and then its own.
+fn Model.work_up_to(self, name: Str) -> List<Action> {
+  if name == "" { @histories[""] } else { @work_up_to(parent_of(name)) + @histories[name] }
+}
+
+// Replays that work one transaction at a time, and returns whether each read sees the same. This
+// doesn't depend on the model's rules for locks.
+pub fn Model.is_serial(self, name: Str) -> Bool {
   var values = Map<Text, Text?>()
-  for action in @histories[""] {
+  for action in @work_up_to(name) {
     if action.is_write { values[action.key] = action.value }
     if (values.get(action.key) else none) != action.value { return false }
   }

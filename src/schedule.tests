@@ -1,6 +1,6 @@
 import random
 import ./model { Expected, Model, is_within, parent_of }
-import ./random_scripts
+import ./random_scripts { Line }
 import ./script as scripts
 
 // Returns each step's line and outcome, in the order that they happen.
@@ -106,6 +106,13 @@ fn check_deadlock(plain: Model, script: Script, cycle: [Link], victim: Str) -> L
   sights
 }
 
+// Rule 4 holds of all that a transaction has seen, even if it goes on to fail or has just failed.
+fn check_view(plain: Model, line: Line, outcome: Outcome) {
+  if outcome is :skipped | :waits(_) { return }
+  has_passed_up = line.verb is :commit and outcome is not :failed(_)
+  expect plain.is_serial(if has_passed_up { parent_of(line.actor) } else { line.actor })
+}
+
 // Runs a random script beside the model, on a random store.
 fn check_against_model(seed: Int) -> List<Sight> {
   var rng = random.new(seed), sights = List<Sight>()
@@ -121,6 +128,7 @@ fn check_against_model(seed: Int) -> List<Sight> {
         :step(at, outcome) => {
           expect plain.next_step() == at
           expect as_expected(outcome) == plain.take_step(at)
+          check_view(plain, lines[at], outcome)
           if outcome is :failed(:overflow(_)) { sights.push(:overflow) }
           if outcome is :failed(:not_a_number(_)) { sights.push(:not_a_number) }
         }
@@ -138,7 +146,7 @@ fn check_against_model(seed: Int) -> List<Sight> {
     expect saved == script.keys.map(key => plain.seen_by("", key))
   }
 
-  expect plain.finished.size == lines.size and plain.is_serial()
+  expect plain.finished.size == lines.size and plain.is_serial("")
 
   // Whatever a deadlock is taken to be, a script that ends all that it begins leaves nobody
   // waiting.
