@@ -304,6 +304,23 @@ test "damage to an earlier commit is reported, and not passed over" with scenari
   })
 }
 
+test "a log that has lost its end is refused, until its note is removed" with scenarios {
+  with_tool(() => {
+    for key in ["a", "b", "c"] { _ = run_lines(["begin t", "write t {key} 1", "commit t"]) }
+    log = scenarios.read_file_bytes("db/log.0") else panic("the log is there")
+    scenarios.write_file("db/log.0", log[..64])
+
+    for command in ["show db", "run db one.txt", "run db one.txt", "show db"] {
+      result = run_command(command)
+      expect result.exit_code == 1 and result.stdout == ""
+      expect result.stderr.contains("the log is damaged: it ends at save 1 of 3")
+    }
+
+    scenarios.remove_file("db/last_save")
+    expect run_command("show db") == CommandResult { stdout: "a 1\n" }
+  })
+}
+
 const example: [u8] = embed "../examples/consignment.txt"
 const example_output: [u8] = embed "../examples/consignment.out"
 

@@ -1,5 +1,9 @@
 // The committed data. It's all in memory, and in a write-ahead log in the store's folder.
+//
+// A log that has lost its end looks like one whose last write was cut short by a crash. So saves
+// are numbered, and a file beside the log notes the last that reached the disk.
 import bytes { Bytes }
+import error
 import io
 import server/wal
 
@@ -7,62 +11,90 @@ import server/wal
 pub data Change { key: Text, value: Text? }
 
 // One record of the log, which a crash keeps whole or not at all.
-data Batch { changes: List<Change> }
+data Batch {
+  changes: List<Change>,
+  last_save: Int = 0,  // The save that this record completes, or 0 for none.
+}
+
 Batch is Bytes { is_saved = true }
 
 const log_name = "log"
+const note_name = "last_save"
 const keys_per_checkpoint_record = 1000
 
-pub type Store { values: Map<Text, Text>, log: wal.BlockingLog, _lock: io.Lock }
+// What the records so far add up to.
+data Contents { values: Map<Text, Text> = Map(), last_save: Int = 0 }
+
+pub type Store { folder: Path, contents: Contents, log: wal.BlockingLog, _lock: io.Lock }
 
 // Opens the store, or makes an empty one. Other runs wait until this one has dropped it.
 pub fn Store.open(folder: Path) -> Store {
   io.make_folders(folder)
   lock = io.lock("{folder}/")
-  var values = Map<Text, Text>()
-  log = wal.open_blocking(folder, log_name, record => replay(edit values, record))
-  Store { values, log, _lock: lock }
+  var contents = Contents {}
+  log = wal.open_blocking(folder, log_name, record => replay(edit contents, record))
+  check_complete(folder, contents)
+  Store { folder, contents, log, _lock: lock }
 }
 
 // Returns every key and its value, without changing the files.
 pub fn read_all(folder: Path) -> Map<Text, Text> {
   _lock = io.lock("{folder}/", shared: true)
-  var values = Map<Text, Text>()
-  wal.read(folder, log_name, record => replay(edit values, record))
-  values
+  var contents = Contents {}
+  wal.read(folder, log_name, record => replay(edit contents, record))
+  check_complete(folder, contents)
+  contents.values
 }
 
-pub fn Store.get(self, key: Str) -> Text? { @values.get(key) }
+pub fn Store.get(self, key: Str) -> Text? { @contents.values.get(key) }
 
 // Makes all of the changes or none. They're on the disk when it returns.
 pub fn Store.save(edit self, take changes: List<Change>) {
   claim if succeeds { wal.BlockingLog.append returned _ }
 
-  batch = Batch { changes }
+  batch = Batch { changes, last_save: @contents.last_save + 1 }
   @log.append(bytes.encode(batch))
-  apply(edit @values, batch)
-  @log.checkpoint_if_due(put => dump(@values, put))
+  apply(edit @contents, batch)
+  note_last_save(@folder, @contents.last_save)
+  @log.checkpoint_if_due(put => dump(@contents, put))
 }
 
-fn replay(edit values: Map<Text, Text>, record: [u8]) -> Bool {
+// The changes are safe by now, so to fail would only invite a second run of them.
+fn note_last_save(folder: Path, number: Int) {
+  io.save("{folder}/{note_name}", "{number}\n") catch e {
+    Log.line("clearance: saved, but damage to this save could go unnoticed: {e}")
+  }
+}
+
+// Fails if the log lacks a save that was noted. After a crash, it may have more than were.
+fn check_complete(folder: Path, contents: Contents) {
+  note = io.read("{folder}/{note_name}") catch io.Error { reason: :missing, .. } { return }
+  noted = note.strip_suffix("\n")?.to_int() else fail error.other("{note_name} is damaged")
+  if contents.last_save < noted {
+    fail error.other("the log is damaged: it ends at save {contents.last_save} of {noted}")
+  }
+}
+
+fn replay(edit contents: Contents, record: [u8]) -> Bool {
   batch = bytes.try_decode<Batch>(record) else return false
-  apply(edit values, batch)
+  apply(edit contents, batch)
   true
 }
 
-fn apply(edit values: Map<Text, Text>, take batch: Batch) {
+fn apply(edit contents: Contents, take batch: Batch) {
+  contents.last_save = batch.last_save
   for change in take batch.changes {
     Change { key, value } = take change
     match take value {
-      some(text) => values.put(key, text)
-      none => values.swap_remove(key)
+      some(text) => contents.values.put(key, text)
+      none => contents.values.swap_remove(key)
     }
   }
 }
 
-fn dump(values: Map<Text, Text>, put: fn([u8])) {
+fn dump(contents: Contents, put: fn([u8])) {
   var batch = Batch { changes: [] }
-  for key, value in values {
+  for key, value in contents.values {
     batch.changes.push(Change { key, value })
     if batch.changes.size == keys_per_checkpoint_record {
       put(bytes.encode(batch))
@@ -70,5 +102,6 @@ fn dump(values: Map<Text, Text>, put: fn([u8])) {
     }
   }
 
+  batch.last_save = contents.last_save
   put(bytes.encode(batch))
 }

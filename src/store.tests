@@ -6,6 +6,8 @@ fn numbered(count: Size, value: Text?) -> List<Change> {
   List.filled_by(count, n => Change { key: "key{n}", value })
 }
 
+fn Store.close(take self) { wal.ended(@log) }
+
 test "a checkpoint keeps every value, and no deleted one" {
   var database = Store.open("db")
   database.save([Change { key: "deleted", value: "secret" }])
@@ -15,9 +17,8 @@ test "a checkpoint keeps every value, and no deleted one" {
   expect not Fs.files.any((_, contents) => contents.contains("secret"))
 
   database.save(numbered(10, none))
-  expected = copy database.values
-  wal.ended(database.log)
-  _ = take database
+  expected = copy database.contents.values
+  database.close()
 
   expect expected.size == 2 * keys_per_checkpoint_record - 9
   expect read_all("db") == expected
@@ -29,4 +30,65 @@ test "a save that fails changes nothing" {
   Fs.free_bytes = 0
   expect database.save(numbered(1, "new".repeat(1_000_000))) fails _
   expect database.get("key0") == "old"
+}
+
+// Makes three saves, with a checkpoint after the one that's named, if any is.
+fn save_three_keys(checkpoint_after: Str) -> Map<Text, Text> {
+  for key in ["a", "b", "c"] {
+    var database = Store.open("db")
+    if key == checkpoint_after { database.log.set_checkpoint_size(1) }
+    database.save([Change { key, value: "1" }])
+    database.close()
+  }
+
+  Map.of_pairs([("a", "1"), ("b", "1"), ("c", "1")])
+}
+
+test "a store is whole or refused, wherever one of its files is cut or changed" {
+  expected = save_three_keys(each("", "b", "c"))
+  path = each("db/log.0", "db/log.1", "db/last_save")
+  original = copy Fs.files[path]
+  last_used = original.find_last_where(byte => byte != 0) else panic("no file is empty")
+  for at in 0..=last_used {
+    var changed = copy original
+    changed[at] ^= 1
+    for damaged in [copy original[..at], changed] {
+      Fs.files[path] = damaged
+      found = read_all("db") catch _ { continue }
+      expect found == expected
+    }
+  }
+
+  Fs.files[path] = original
+  expect read_all("db") == expected
+}
+
+test "a store whose log is gone isn't taken for a new one" {
+  _ = save_three_keys("")
+  for name in ["log.0", "log.1"] { io.remove("db/{name}") }
+  expect Store.open("db") fails _
+}
+
+test "a save stands even if it can't be noted" {
+  var database = Store.open("db")
+  Fs.denied = ["db/last_save"]
+  database.save(numbered(1, "kept"))
+  database.close()
+  Fs.denied = []
+  expect not Fs.files.has("db/last_save") and read_all("db").get("key0") == "kept"
+}
+
+data UnnumberedBatch { changes: List<Change> }
+UnnumberedBatch is Bytes
+
+test "a store from before saves were numbered is still read, and added to" {
+  var log = wal.open_blocking("db", log_name, _ => true)
+  log.append(bytes.encode(UnnumberedBatch { changes: numbered(2, "old") }))
+  wal.ended(log)
+  _ = take log
+
+  var database = Store.open("db")
+  database.save(numbered(1, "new"))
+  database.close()
+  expect read_all("db") == Map.of_pairs([("key0", "new"), ("key1", "old")])
 }
