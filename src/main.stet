@@ -15,8 +15,12 @@ Command is cli.Cli
 
 type Failure = store_failed(Text) | bad_script(Text) | output_lost(Text)
 
-// The output is held back until it's about this long, so that many roots can share one sync.
-const batch_bytes = 256 * 1024
+// Tests make these small, so that a few steps reach many saves and checkpoints.
+data Sizes {
+  // The output is held back until it's about this long, so that many roots can share one sync.
+  batch_bytes: Int = 256 * 1024,
+  checkpoint_bytes: Int = 4 * 1024 * 1024,
+}
 
 fn read_script(file: cli.FileOrDash) -> Script {
   source = io.reader_or_stdin(file.path()).read_all() catch e { fail Failure.bad_script("{e}") }
@@ -40,13 +44,14 @@ fn save_and_print(edit database: Store, take changes: List<Change>, text: Str) {
   print(text)
 }
 
-fn run_script(folder: Path, steps: Script) {
+fn run_script(folder: Path, steps: Script, sizes: Sizes) {
   claim never uses print except [save_and_print]
 
   var database = Store.open(folder) catch e {
     fail Failure.store_failed("can't open the store: {e}")
   }
 
+  database.set_checkpoint_size(sizes.checkpoint_bytes)
   var run = Run.new(steps, steps.keys.map(key => database.get(key)))
   var changes = List<Change>(), out = ""
   while run.advance() is some(events) {
@@ -55,7 +60,7 @@ fn run_script(folder: Path, steps: Script) {
       report.add_event(edit out, steps, event)
     }
 
-    if out.size >= batch_bytes {
+    if out.size >= sizes.batch_bytes {
       save_and_print(edit database, replace(edit changes, []), out)
       out.clear()
     }
@@ -77,11 +82,11 @@ fn complain(exit_code: u8, message: Str) -> u8 {
   io.report(exit_code, "clearance: {system.unquoted_line(message)}")
 }
 
-fn main() -> u8 {
+fn run_command_line(sizes: Sizes) -> u8 {
   command = cli.read<Command>("clearance") catch e { return cli.report(e) }
   {
     match command {
-      :run(folder, file) => run_script(folder.path(), read_script(file))
+      :run(folder, file) => run_script(folder.path(), read_script(file), sizes)
       :show(folder) => show(folder.path())
     }
   } catch failure {
@@ -94,3 +99,5 @@ fn main() -> u8 {
 
   0
 }
+
+fn main() -> u8 { run_command_line(Sizes {}) }

@@ -46,6 +46,9 @@ pub fn read_all(folder: Path) -> Map<Text, Text> {
   contents.values
 }
 
+// A checkpoint is due once the log has grown by this much, and by the size of the last one.
+pub fn Store.set_checkpoint_size(edit self, size: Int) { @log.set_checkpoint_size(size) }
+
 pub fn Store.get(self, key: Str) -> Text? { @contents.values.get(key) }
 
 // Makes all of the changes or none. They're on the disk when it returns.

@@ -12,7 +12,7 @@ test "a checkpoint keeps every value, and no deleted one" {
   var database = Store.open("db")
   database.save([Change { key: "deleted", value: "secret" }])
   database.save([Change { key: "deleted", value: none }])
-  database.log.set_checkpoint_size(1)
+  database.set_checkpoint_size(1)
   database.save(numbered(2 * keys_per_checkpoint_record + 1, "first"))
   expect not Fs.files.any((_, contents) => contents.contains("secret"))
 
@@ -36,7 +36,7 @@ test "a save that fails changes nothing" {
 fn save_three_keys(checkpoint_after: Str) -> Map<Text, Text> {
   for key in ["a", "b", "c"] {
     var database = Store.open("db")
-    if key == checkpoint_after { database.log.set_checkpoint_size(1) }
+    if key == checkpoint_after { database.set_checkpoint_size(1) }
     database.save([Change { key, value: "1" }])
     database.close()
   }
