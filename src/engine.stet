@@ -1,7 +1,7 @@
 // Nested transactions over a set of keys, in memory. Nothing here waits: a caller asks whether a
 // step is allowed before it takes it.
 import ./family { Family, Id, Member, Span, world }
-import ./record { Mode, Record, is_at_or_above }
+import ./record { Mode, Record, Version, is_at_or_above }
 
 // A key's position among those that the engine was given.
 pub type KeyId = Size
@@ -16,18 +16,35 @@ pub data Ending {
   dropped: List<Id> = [],       // Optional children that were still open at a commit.
 }
 
+// Every key whose locks have changed is in `freed`, so that its waiters can be woken.
+pub spec fn Ending.names_each_change(self, before: [Record], after: [Record]) -> Bool {
+  after.size == before.size
+    and every key, record in after { @freed.has(key) or identical(record, before[key]) }
+}
+
 pub type Engine {
   pub readonly family: Family,
   pub readonly records: List<Record>,
   held: List<Set<KeyId>>,  // For each transaction, the keys on which it has a lock.
 }
-  // `held` leads to every uncommitted version.
+  claim @held.size == @family.size()
+
+  // `held` leads to every lock.
   claim every key, record in @records {
-    every version in record.versions { is_listed(@held, key, version.owner.id) }
+    every version in record.versions { is_listed(@family, @held, key, version.owner) }
+  }
+  claim every key, record in @records {
+    every reader in record.readers { is_listed(@family, @held, key, reader) }
   }
 
-spec fn is_listed(held: [Set<KeyId>], key: Int, owner: Id) -> Bool {
-  owner == world or (owner < held.size and held[owner].has(key))
+  // Only open transactions hold locks.
+  claim every tx, keys in @held { keys.is_empty() or @family.is_open(tx) }
+
+spec fn is_listed(family: Family, held: [Set<KeyId>], key: Int, holder: Span) -> Bool {
+  holder.id < held.size
+    and holder.id < family.size()
+    and holder == family.span(holder.id)
+    and (holder.id == world or held[holder.id].has(key))
 }
 
 // `values` has each key's committed value.
@@ -58,6 +75,13 @@ pub fn Engine.read(edit self, tx: Id, key: KeyId) -> Text? {
   claim result == (old @records)[key].newest().value
   claim is_at_or_above((old @records)[key].newest().owner, @family.span(tx))
 
+  // It takes the read lock, and all other locks and versions are as they were.
+  claim @changes_only(old self, key) and @records[key].versions == (old @records)[key].versions
+  claim every reader: Span {
+    @records[key].readers.has(reader)
+      == (reader == @family.span(tx) or (old @records)[key].readers.has(reader))
+  }
+
   @held[tx].add(key)
   @records[key].read(@family.span(tx))
 }
@@ -65,11 +89,17 @@ pub fn Engine.read(edit self, tx: Id, key: KeyId) -> Text? {
 pub fn Engine.write(edit self, tx: Id, key: KeyId, take value: Text?) {
   require tx != world, @family.is_open(tx)
   proved require @is_free_for(tx, key, :writing)
-  claim @records.size == old @records.size
+  claim @records[key].newest() == Version { owner: @family.span(tx), value: old value }
+  claim @changes_only(old self, key)
   claim every other, record in @records { record.versions[0] == (old @records)[other].versions[0] }
 
   @held[tx].add(key)
   @records[key].write(@family.span(tx), value)
+}
+
+pub spec fn Engine.changes_only(self, before: Engine, key: KeyId) -> Bool {
+  @records.size == before.records.size
+    and every other, record in @records { other == key or identical(record, before.records[other]) }
 }
 
 // Passes the transaction's versions and locks to its parent.
@@ -84,15 +114,17 @@ pub fn Engine.commit(edit self, tx: Id) -> Ending {
     }
   }
 
-  var ending = Ending {}
-  for descendant in tx + 1..@family.span(tx).end {
-    // An abort ends a whole family, so this only finds children.
-    if @family.is_open(descendant) {
-      ending.freed.append(@abort(descendant).freed)
-      ending.dropped.push(descendant)
-    }
+  // The parent gets all of its versions and read locks, and nothing of any open child's.
+  claim passes_up(old @records, @records, (old @family).span(tx), (old @family).parent_span(tx))
+
+  // A root publishes just the keys that it had written.
+  claim every key: KeyId {
+    result.published.has(key) == ((old @family).is_root(tx) and (old self).has_written(tx, key))
   }
 
+  claim result.names_each_change(old @records, @records)
+
+  var ending = @drop_open_children(tx)
   ending.freed.append(@held[tx].keys())
   written = @pass_up(tx)
   if @family.is_root(tx) { ending.published = written }
@@ -100,10 +132,53 @@ pub fn Engine.commit(edit self, tx: Id) -> Ending {
   ending
 }
 
+pub spec fn Engine.has_written(self, tx: Id, key: KeyId) -> Bool {
+  key < @records.size and tx < @family.size() and @records[key].is_written_by(@family.span(tx))
+}
+
+fn Engine.drop_open_children(edit self, tx: Id) -> Ending {
+  claim removes_only(old @records, @records, tx + 1, (old @family).span(tx).end)
+  claim @has_none_below(tx)
+  claim result.published.is_empty() and result.names_each_change(old @records, @records)
+  claim @family.has_tree_of(old @family)
+  claim @family.awaited_count(tx) == (old @family).awaited_count(tx)
+
+  var ending = Ending {}
+  span = @family.span(tx)
+  spec var reach = tx + 1  // Those before this have no locks left.
+  for descendant in tx + 1..span.end {
+    invariant descendant <= reach <= span.end
+      and removes_only(old @records, @records, tx + 1, reach)
+
+    // An abort ends a whole family, so this only finds children.
+    if @family.is_open(descendant) {
+      if not span.contains(@family.span(descendant)) { panic("a child is inside its parent") }
+      ending.freed.append(@abort(descendant).freed)
+      ending.dropped.push(descendant)
+      spec reach = max(reach, @family.span(descendant).end)
+    }
+
+    spec reach = max(reach, descendant + 1)
+  }
+
+  ending
+}
+
+spec fn Engine.has_none_below(self, tx: Id) -> Bool {
+  tx < @family.size() and every record in @records { record.has_none_below(@family.span(tx)) }
+}
+
 // Returns the keys that `tx` had written.
 fn Engine.pass_up(edit self, tx: Id) -> List<KeyId> {
-  require tx != world
-  claim @records.size == old @records.size
+  require tx != world, @family.is_open(@family.parent(tx))
+  proved require @has_none_below(tx)
+  claim passes_up(old @records, @records, @family.span(tx), @family.parent_span(tx))
+  claim every key: KeyId { result.has(key) == (old self).has_written(tx, key) }
+  claim @held[tx].is_empty()
+  claim every key, record in @records {
+    (old @held)[tx].has(key) or identical(record, (old @records)[key])
+  }
+
   claim every key, record in @records {
     if record.versions[0] != (old @records)[key].versions[0] {
       @family.is_root(tx) and result.has(key)
@@ -114,14 +189,12 @@ fn Engine.pass_up(edit self, tx: Id) -> List<KeyId> {
   keys = replace(edit @held[tx], Set())
   var written = List<KeyId>()
   for key in keys {
-    invariant every other, record in @records {
-      every version in record.versions {
-        if version.owner.id == tx {
-          _rest.has(other)
-        } else {
-          is_listed(@held, other, version.owner.id)
-            or (version.owner.id == parent and keys.has(other))
-        }
+    invariant @records.size == old @records.size and every other, record in @records {
+      before = (old @records)[other]
+      if keys.has(other) and not _rest.has(other) {
+        record.is_passed_up(before, @family.span(tx), @family.span(parent))
+      } else {
+        identical(record, before)
       }
     }
 
@@ -134,11 +207,16 @@ fn Engine.pass_up(edit self, tx: Id) -> List<KeyId> {
 
 // Removes the versions and locks of the transaction and all its descendants.
 pub fn Engine.abort(edit self, tx: Id) -> Ending {
-  // Their versions are all gone, and everyone else's are as they were.
+  // Their versions and read locks are all gone, and everyone else's are as they were.
   claim removes_only(old @records, @records, tx, (old @family).span(tx).end)
+  claim result.published.is_empty() and result.names_each_change(old @records, @records)
+  claim every member in tx..(old @family).span(tx).end { @held[member].is_empty() }
+  claim @has_no_new_locks(old self) and @family.has_tree_of(old @family)
 
   var ending = Ending {}
   for member in reverse tx..@family.span(tx).end {
+    invariant every other in member..@family.span(tx).end { @held[other].is_empty() }
+
     ending.freed.append(@held[member].keys())
     @release(member)
   }
@@ -150,6 +228,7 @@ pub fn Engine.abort(edit self, tx: Id) -> Ending {
 fn Engine.release(edit self, tx: Id) {
   require tx != world
   claim removes_only(old @records, @records, tx, tx + 1)
+  claim @held[tx].is_empty() and @has_no_new_locks(old self)
 
   keys = replace(edit @held[tx], Set())
   for key in keys {
@@ -158,7 +237,7 @@ fn Engine.release(edit self, tx: Id) {
       if keys.has(other) and not _rest.has(other) {
         record.is_without(before, tx, tx + 1)
       } else {
-        record.versions == before.versions
+        identical(record, before)
       }
     }
 
@@ -166,8 +245,20 @@ fn Engine.release(edit self, tx: Id) {
   }
 }
 
-// `after` has the versions in `before`, except for those of the transactions in `first..end`.
+// `after` has the versions and read locks in `before`, except those of transactions in
+// `first..end`.
 spec fn removes_only(before: [Record], after: [Record], first: Int, end: Int) -> Bool {
   after.size == before.size
     and every key in 0..after.size { after[key].is_without(before[key], first, end) }
+}
+
+spec fn passes_up(before: [Record], after: [Record], child: Span, parent: Span) -> Bool {
+  after.size == before.size
+    and every key in 0..after.size { after[key].is_passed_up(before[key], child, parent) }
+}
+
+spec fn Engine.has_no_new_locks(self, before: Engine) -> Bool {
+  @held.size == before.held.size and every tx, keys in before.held {
+    if keys.is_empty() { @held[tx].is_empty() }
+  }
 }

@@ -58,7 +58,7 @@ data Node {
 
 pub type Family { nodes: List<Node> }
   claim every id, node in @nodes {
-    node.member.span.id == id and node.member.parent < @nodes.size
+    node.member.span.id == id and (node.member.parent < id or node.member.parent == world)
   }
   claim every id, node in @nodes {
     if is_unsettled(node) { @nodes[node.member.parent].awaited.has(id) }
@@ -74,7 +74,10 @@ spec fn is_unsettled(node: Node) -> Bool {
 }
 
 pub fn Family.new(members: [Member]) -> Family {
-  require every id, member in members { member.span.id == id and member.parent < members.size }
+  require every id, member in members {
+    member.span.id == id and (member.parent < id or member.parent == world)
+  }
+
   require not members[world].is_required
 
   var nodes = members.map(member => Node { member })
@@ -85,10 +88,17 @@ pub fn Family.new(members: [Member]) -> Family {
 pub spec fn Family.size(self) -> Int { @nodes.size }
 pub fn Family.span(self, id: Id) -> Span { @nodes[id].member.span }
 pub fn Family.parent(self, id: Id) -> Id { @nodes[id].member.parent }
+pub fn Family.parent_span(self, id: Id) -> Span { @span(@parent(id)) }
 pub fn Family.is_root(self, id: Id) -> Bool { @parent(id) == world }
 pub fn Family.state(self, id: Id) -> State { @nodes[id].state }
 pub fn Family.is_open(self, id: Id) -> Bool { @state(id) is :open }
 pub fn Family.failed_child(self, id: Id) -> Id? { @nodes[id].failed_child }
+
+// They differ only in how far the transactions have got.
+pub spec fn Family.has_tree_of(self, other: Family) -> Bool {
+  @nodes.size == other.nodes.size
+    and every id, node in @nodes { node.member == other.nodes[id].member }
+}
 
 // Returns the transaction and its ancestors, ending with its root.
 pub fn Family.lineage(self, id: Id) -> List<Id> {
@@ -147,7 +157,7 @@ pub fn Family.commit(edit self, id: Id) {
 // Fails the transaction, and discards its descendants.
 pub fn Family.abort(edit self, id: Id) {
   require id != world, @is_open(id)
-  claim @nodes.size == old @nodes.size
+  claim @has_tree_of(old self)
   claim every other, node in @nodes {
     if id <= other < @span(id).end {
       node.state is :planned | :failed | :discarded

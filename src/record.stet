@@ -101,6 +101,7 @@ pub fn Record.read(edit self, tx: Span) -> Text? {
 pub fn Record.write(edit self, tx: Span, take value: Text?) {
   proved require @is_free_for(tx, :writing)
   claim @newest() == Version { owner: tx, value: old value }
+  claim identical(@readers, old @readers)
 
   // Its ancestors keep their versions, for an abort to bring back.
   claim every at, version in old @versions {
@@ -110,10 +111,47 @@ pub fn Record.write(edit self, tx: Span, take value: Text?) {
   put_version(edit @versions, Version { owner: tx, value })
 }
 
+pub spec fn Record.is_written_by(self, tx: Span) -> Bool {
+  any version in @versions { version.owner == tx }
+}
+
+// It's `before` with the child's version and read lock given to the parent, and nothing left to the
+// child or its descendants. The parent's own version only goes if the child's takes its place.
+pub spec fn Record.is_passed_up(self, before: Record, child: Span, parent: Span) -> Bool {
+  @has_passed_versions(before, child, parent) and @has_passed_readers(before, child, parent)
+}
+
+spec fn Record.has_passed_versions(self, before: Record, child: Span, parent: Span) -> Bool {
+  every version: Version {
+    @versions.has(version)
+      == if version.owner.id == parent.id and before.is_written_by(child) {
+        version.owner == parent and before.versions.has(Version { ..version, owner: child })
+      } else {
+        before.versions.has(version) and not is_in_family(version.owner, child)
+      }
+  }
+}
+
+spec fn Record.has_passed_readers(self, before: Record, child: Span, parent: Span) -> Bool {
+  every reader: Span {
+    is_kept = before.readers.has(reader) and not is_in_family(reader, child)
+    @readers.has(reader) == (is_kept or (reader == parent and before.readers.has(child)))
+  }
+}
+
+spec fn is_in_family(tx: Span, head: Span) -> Bool { head.id <= tx.id < head.end }
+
+// None of the transaction's descendants holds a lock.
+pub spec fn Record.has_none_below(self, tx: Span) -> Bool {
+  (every version in @versions { version.owner == tx or not is_in_family(version.owner, tx) })
+    and every reader in @readers { reader == tx or not is_in_family(reader, tx) }
+}
+
 // Gives a committing child's version and locks to its parent, and returns whether it had a version.
 pub fn Record.pass_up(edit self, child: Span, parent: Span) -> Bool {
   require parent.id < child.id, parent.contains(child)
-  require @newest().owner.id < child.id or @newest().owner == child  // Its descendants have ended.
+  require @newest().owner.id < child.id or @newest().owner == child
+  proved require @has_none_below(child)
   claim result == ((old self).newest().owner == child)
   claim if result {
     @newest() == Version { owner: parent, value: (old self).newest().value }
@@ -126,7 +164,7 @@ pub fn Record.pass_up(edit self, child: Span, parent: Span) -> Bool {
   }
 
   claim if parent.id != world { @versions[0] == (old @versions)[0] }
-  claim if (old @readers).has(child) { @readers.has(parent) }
+  claim @is_passed_up(old self, child, parent)
 
   if @readers.swap_remove(child) { @readers.add(parent) }
   if @newest().owner != child { return false }
@@ -144,8 +182,14 @@ fn put_version(edit versions: List<Version>, take version: Version) {
   versions.push(version)
 }
 
-// It has the versions in `before`, except for those of the transactions in `first..end`.
+// It has the versions and read locks in `before`, except those of the transactions in `first..end`.
 pub spec fn Record.is_without(self, before: Record, first: Int, end: Int) -> Bool {
+  @lacks_versions(before, first, end) and every reader: Span {
+    @readers.has(reader) == (before.readers.has(reader) and not (first <= reader.id < end))
+  }
+}
+
+spec fn Record.lacks_versions(self, before: Record, first: Int, end: Int) -> Bool {
   @versions.size <= before.versions.size and every at, version in before.versions {
     if first <= version.owner.id < end {
       at >= @versions.size
@@ -158,6 +202,7 @@ pub spec fn Record.is_without(self, before: Record, first: Int, end: Int) -> Boo
 // Removes an aborted transaction's version and locks. Its descendants' have to be removed first.
 pub fn Record.release(edit self, tx: Span) {
   require tx.id != world, @newest().owner.id <= tx.id
+  proved require every reader in @readers { reader.id != tx.id or reader == tx }
   claim @is_without(old self, tx.id, tx.id + 1)
 
   @readers.swap_remove(tx)
