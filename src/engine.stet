@@ -9,10 +9,13 @@ pub type KeyId = Size
 // A request for a lock.
 pub data Request { key: KeyId, mode: Mode }
 
+// A value that a root has committed, which is none if it deleted the key.
+pub data Write { key: KeyId, value: Text? }
+
 // What a commit or an abort did.
 pub data Ending {
   freed: List<KeyId> = [],      // Keys whose locks were passed up or released.
-  published: List<KeyId> = [],  // Keys that a root has committed, which have to be saved.
+  published: List<Write> = [],  // What a root has committed, which has to be saved.
   dropped: List<Id> = [],       // Optional children that were still open at a commit.
 }
 
@@ -58,6 +61,12 @@ pub spec fn Engine.is_free_for(self, tx: Id, key: KeyId, mode: Mode) -> Bool {
   tx < @family.size() and key < @records.size and @records[key].is_free_for(@family.span(tx), mode)
 }
 
+// No key's committed value is different.
+pub spec fn Engine.keeps_committed(self, before: Engine) -> Bool {
+  @records.size == before.records.size
+    and every key, record in @records { record.versions[0] == before.records[key].versions[0] }
+}
+
 pub fn Engine.allows(self, tx: Id, request: Request) -> Bool {
   @records[request.key].allows(@family.span(tx), request.mode)
 }
@@ -91,7 +100,7 @@ pub fn Engine.write(edit self, tx: Id, key: KeyId, take value: Text?) {
   proved require @is_free_for(tx, key, :writing)
   claim @records[key].newest() == Version { owner: @family.span(tx), value: old value }
   claim @changes_only(old self, key)
-  claim every other, record in @records { record.versions[0] == (old @records)[other].versions[0] }
+  claim @keeps_committed(old self)
 
   @held[tx].add(key)
   @records[key].write(@family.span(tx), value)
@@ -106,30 +115,47 @@ pub spec fn Engine.changes_only(self, before: Engine, key: KeyId) -> Bool {
 pub fn Engine.commit(edit self, tx: Id) -> Ending {
   proved require @family.awaited_count(tx) == 0
 
-  // A committed value only changes when a root commits, and then it's published.
-  claim @records.size == old @records.size
-  claim every key, record in @records {
-    if record.versions[0] != (old @records)[key].versions[0] {
-      (old @family).is_root(tx) and result.published.has(key)
-    }
-  }
-
   // The parent gets all of its versions and read locks, and nothing of any open child's.
   claim passes_up(old @records, @records, (old @family).span(tx), (old @family).parent_span(tx))
 
-  // A root publishes just the keys that it had written.
-  claim every key: KeyId {
-    result.published.has(key) == ((old @family).is_root(tx) and (old self).has_written(tx, key))
+  // A committed value only changes when a root commits, and then it's published.
+  claim if (old @family).is_root(tx) {
+    @has_published(old self, tx, result.published)
+  } else {
+    @keeps_committed(old self) and result.published.is_empty()
   }
 
   claim result.names_each_change(old @records, @records)
+  claim @family.state(tx) is :committed
 
   var ending = @drop_open_children(tx)
   ending.freed.append(@held[tx].keys())
   written = @pass_up(tx)
-  if @family.is_root(tx) { ending.published = written }
+  if @family.is_root(tx) {
+    ending.published = written.map(key => Write { key, value: @records[key].committed() })
+  }
+
   @family.commit(tx)
   ending
+}
+
+// `writes` has just the versions that the root `tx` owned in `before`. They're now the committed
+// values of their keys, and no other key's has changed.
+pub spec fn Engine.has_published(self, before: Engine, tx: Id, writes: [Write]) -> Bool {
+  tx < before.family.size()
+    and before.family.is_root(tx)
+    and @records.size == before.records.size
+    and (every write in writes {
+      version = Version { owner: before.family.span(tx), value: write.value }
+      write.key < @records.size
+        and before.records[write.key].versions.has(version)
+        and @records[write.key].versions[0].value == write.value
+    })
+    and every key, record in @records {
+      (any write in writes { write.key == key })
+        or (not before.has_written(tx, key)
+          and record.versions[0] == before.records[key].versions[0])
+    }
 }
 
 pub spec fn Engine.has_written(self, tx: Id, key: KeyId) -> Bool {
@@ -211,6 +237,7 @@ pub fn Engine.abort(edit self, tx: Id) -> Ending {
   claim removes_only(old @records, @records, tx, (old @family).span(tx).end)
   claim result.published.is_empty() and result.names_each_change(old @records, @records)
   claim every member in tx..(old @family).span(tx).end { @held[member].is_empty() }
+  claim @keeps_committed(old self)
   claim @has_no_new_locks(old self) and @family.has_tree_of(old @family)
 
   var ending = Ending {}

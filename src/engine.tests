@@ -39,7 +39,8 @@ test "a write is seen more widely with each commit, and published by the root's"
   expect engine.commit(books).published.is_empty() and engine.readers_of(duty) == [ship, toys]
   expect engine.read(toys, duty) == "30"
   _ = engine.commit(toys)
-  expect engine.commit(ship).published == [duty] and engine.read(outsider, duty) == "30"
+  expect engine.commit(ship).published == [Write { key: duty, value: "30" }]
+  expect engine.read(outsider, duty) == "30"
 }
 
 test "an abort removes the work of open and committed descendants" (is_committed: Bool) {
@@ -61,6 +62,6 @@ test "a commit drops an optional child that's still open" {
   _ = engine.commit(scan)
   _ = engine.commit(books)
   ending = engine.commit(ship)
-  expect ending.dropped == [toys] and ending.published == [duty]
+  expect ending.dropped == [toys] and ending.published == [Write { key: duty, value: "10" }]
   expect engine.read(outsider, duty) == "10" and engine.read(outsider, status) is none
 }

@@ -56,7 +56,12 @@ fn run_script(folder: Path, steps: Script, sizes: Sizes) {
   var changes = List<Change>(), out = ""
   while run.advance() is some(events) {
     for event in events {
-      if event is :published(key, value) { changes.push(Change { key: steps.keys[key], value }) }
+      if event is :step(_, :published(writes)) {
+        for write in writes {
+          changes.push(Change { key: steps.keys[write.key], value: write.value })
+        }
+      }
+
       report.add_event(edit out, steps, event)
     }
 

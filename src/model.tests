@@ -3,7 +3,7 @@
 import ./random_scripts { Line }
 
 pub type Reason = aborted | check_failed(found: Text?) | not_a_number | overflow | child_failed
-pub type Expected = done | value(Text?) | waits | failed(Reason) | not_needed | skipped
+pub type Expected = done | published | value(Text?) | waits | failed(Reason) | not_needed | skipped
 
 pub type State = open | committed | failed | gone
 pub data Lock { holder: Text, key: Text, is_write: Bool }
@@ -129,6 +129,7 @@ fn Model.act(edit self, line: Line) -> Expected {
     :commit => {
       if @has_required_child(actor, :failed) { return :failed(:child_failed) }
       @commit(actor)
+      if parent_of(actor) == "" { return :published }
     }
   }
 

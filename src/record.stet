@@ -39,6 +39,7 @@ pub fn Record.new(everyone: Span, take committed: Text?) -> Record {
   Record { versions: [Version { owner: everyone, value: committed }], readers: Set() }
 }
 
+pub fn Record.committed(self) -> Text? { @versions[0].value }
 pub fn Record.newest(self) -> read Version { @versions[@versions.size - 1] }
 
 // Returns the transaction whose family, meaning itself and its descendants, may take the lock now.

@@ -13,16 +13,14 @@ pub fn add_event(edit out: Text, script: Script, event: Event) {
     :stopped(tx, cause) => out.add("{script.name(tx)} failed: {cause_text(script, cause)}\n")
     :deadlock(cycle) =>
       out.add("deadlock: {cycle.map(link => link_text(script, link)).join("; ")}\n")
-    :published(_, _) => {}
   }
 }
 
 fn outcome_text(script: Script, step: Step, outcome: Outcome) -> Text {
   match outcome {
-    :done if step.action is :commit => {
-      parent = script.transactions[step.tx].member.parent
-      if parent == world { "saved" } else { "passed to {script.name(parent)}" }
-    }
+    :published(_) => "saved"
+    :done if step.action is :commit =>
+      "passed to {script.name(script.transactions[step.tx].member.parent)}"
     :done => "ok"
     :value(value) => value_text(value)
     :waits(obstacle) => "waits for {obstacle_text(script, obstacle)}"

@@ -1,7 +1,7 @@
 // Takes a script's steps through the engine. Of the steps that can run, the earliest in the script
 // always runs next. A step that has to wait holds up only its own transaction's later steps.
 import ./deadlock { Link }
-import ./engine { Ending, Engine, KeyId, Request }
+import ./engine { Ending, Engine, KeyId, Request, Write }
 import ./family { Id, world }
 import ./record { Mode }
 import ./script { Access, Script, Step, StepId }
@@ -22,8 +22,9 @@ pub type Obstacle = holder(Id) | required_children(Size) | original(Id)
 
 pub type Outcome =
   | done
-  | value(Text?)     // What was read, or the sum.
-  | waits(Obstacle)  // The step gets another outcome later.
+  | value(Text?)            // What was read, or the sum.
+  | published(List<Write>)  // A root committed, and this is all that it changed.
+  | waits(Obstacle)         // The step gets another outcome later.
   | failed(Cause)
   | not_needed  // The transaction that it would have replaced didn't fail.
   | skipped     // Its transaction isn't open.
@@ -32,7 +33,6 @@ pub type Event =
   | step(StepId, Outcome)
   | stopped(Id, Cause)  // A transaction failed, and not at a step of its own.
   | deadlock(List<Link>)
-  | published(KeyId, Text?)  // A root committed this value.
 
 data Progress {
   first: StepId? = none,
@@ -80,10 +80,45 @@ pub fn Run.new(script: Script, take values: List<Text?>) -> Run {
   run
 }
 
-// Returns the next things that happen, or none once the run is over. All of a root's writes are
-// published in the same list as its commit.
+spec fn publishes_nothing(events: [Event]) -> Bool {
+  every event in events { event is not :step(_, :published(_)) }
+}
+
+// The events account for how the committed values have changed since `before`. Either the first is
+// a root's commit, with just that root's writes, or there's no change.
+pub spec fn Run.is_explained_by(self, before: Engine, events: [Event]) -> Bool {
+  if events.size > 0 and events[0] is :step(at, :published(writes)) {
+    @has_committed_root(before, at, writes) and publishes_nothing(events[1..])
+  } else {
+    @engine.keeps_committed(before) and publishes_nothing(events)
+  }
+}
+
+spec fn Run.has_committed_root(self, before: Engine, at: StepId, writes: [Write]) -> Bool {
+  at < @script.steps.size
+    and @script.steps[at].action is :commit
+    and @engine.has_published(before, @script.steps[at].tx, writes)
+}
+
+// Nothing has been committed or published since `before`.
+spec fn Run.is_quiet_since(self, before: Run) -> Bool {
+  @engine.keeps_committed(before.engine)
+    and if publishes_nothing(before.events) { publishes_nothing(@events) } else { true }
+}
+
+// Returns the next things that happen, or none once the run is over.
 pub fn Run.advance(edit self) -> List<Event>? {
+  require @events.is_empty()
+  claim if result is some(events) {
+    @is_explained_by(old @engine, events)
+  } else {
+    @engine.keeps_committed(old @engine)
+  }
+
   while @events.is_empty() {
+    invariant @is_explained_by(old @engine, @events)
+    invariant if @events.is_empty() { identical(@engine, old @engine) }
+
     if @ready.pop((a, b) => a < b) is some(step) {
       if not @is_finished[step] { @attempt(step) }
     } else {
@@ -100,6 +135,10 @@ fn Run.offer(edit self, step: StepId?) {
 }
 
 fn Run.attempt(edit self, at: StepId) {
+  proved require @events.is_empty()
+  claim @is_explained_by(old @engine, @events)
+  claim if @events.is_empty() { identical(@engine, old @engine) }
+
   step = @script.steps[at]
   was_waiting = @progress[step.tx].waiting == at
   if @obstacle(at) is some(obstacle) {
@@ -108,10 +147,9 @@ fn Run.attempt(edit self, at: StepId) {
   }
 
   if was_waiting { @stop_waiting(step.tx) }
-  position = @events.size  // The step is reported ahead of what it causes.
   outcome = if @engine.family.is_open(step.tx) { @perform(at) } else { Outcome.skipped }
   if outcome is :failed(cause) { @fail_transaction(step.tx, cause) }
-  @events.insert(position, :step(at, outcome))
+  @events.insert(0, :step(at, outcome))  // The step is reported ahead of what it causes.
   @is_finished[at] = true
 
   @offer(@following[at])
@@ -151,6 +189,8 @@ fn Run.obstacle(self, at: StepId) -> Obstacle? {
 }
 
 fn Run.start_waiting(edit self, at: StepId, obstacle: Obstacle) {
+  claim @is_quiet_since(old self) and not @events.is_empty()
+
   step = @script.steps[at]
   @events.push(:step(at, :waits(obstacle)))
   @progress[step.tx].waiting = at
@@ -163,6 +203,8 @@ fn Run.start_waiting(edit self, at: StepId, obstacle: Obstacle) {
 }
 
 fn Run.break_deadlock(edit self, take cycle: List<Link>) {
+  claim @is_quiet_since(old self) and not @events.is_empty()
+
   victim = deadlock.choose_victim(@engine, @script, cycle)
   @events.push(:deadlock(cycle))
   @stop(victim, :deadlock)
@@ -199,6 +241,12 @@ spec fn is_safe(engine: Engine, step: Step) -> Bool {
 // Takes a step that has nothing to wait for. If it fails, the caller aborts its transaction.
 fn Run.perform(edit self, at: StepId) -> Outcome {
   proved require at < @script.steps.size and is_safe(@engine, @script.steps[at])
+  claim if publishes_nothing(old @events) { publishes_nothing(@events) }
+  claim if result is :published(writes) {
+    @has_committed_root(old @engine, at, writes)
+  } else {
+    @engine.keeps_committed(old @engine)
+  }
 
   step = @script.steps[at]
   match step.action {
@@ -218,6 +266,7 @@ fn Run.perform(edit self, at: StepId) -> Outcome {
 
       ending = @engine.commit(step.tx)
       @follow_up(step.tx, ending)
+      if @engine.family.is_root(step.tx) { return :published(ending.published) }
     }
   }
 
@@ -248,11 +297,15 @@ fn Run.access(edit self, tx: Id, key: KeyId, access: Access) -> Outcome {
 }
 
 fn Run.stop(edit self, tx: Id, cause: Cause) {
+  claim @is_quiet_since(old self) and not @events.is_empty()
+
   @events.push(:stopped(tx, cause))
   @fail_transaction(tx, cause)
 }
 
 fn Run.fail_transaction(edit self, tx: Id, take cause: Cause) {
+  claim @is_quiet_since(old self) and @events.size >= old @events.size
+
   ending = @engine.abort(tx)
   @note_failure(tx, cause)
   @follow_up(tx, ending)
@@ -269,13 +322,11 @@ fn Run.note_failure(edit self, tx: Id, take cause: Cause) {
 
 // Reports what the end of `tx` did, and wakes those who may have been waiting for it.
 fn Run.follow_up(edit self, tx: Id, ending: Ending) {
+  claim @is_quiet_since(old self) and @events.size >= old @events.size
+
   for child in ending.dropped {
     @events.push(:stopped(child, :parent_committed))
     @note_failure(child, :parent_committed)
-  }
-
-  for key in ending.published {
-    @events.push(:published(key, @engine.records[key].newest().value))
   }
 
   for key in ending.freed { @offer_lock(key) }
@@ -284,6 +335,9 @@ fn Run.follow_up(edit self, tx: Id, ending: Ending) {
 
 // They all go at once, so that no waiting step runs only because the script has ended.
 fn Run.abort_open_roots(edit self) {
+  claim @is_quiet_since(old self)
+  claim if @events.is_empty() { identical(@engine, old @engine) }
+
   for tx in world + 1..@progress.size {
     if @engine.family.is_open(tx) { @stop(tx, :unfinished) }
   }

@@ -18,21 +18,30 @@ fn outcomes(source: Str) -> List<(Int, Outcome)> {
 }
 
 test "a step waits for a lock, and its transaction's later steps wait behind it" {
-  expect outcomes("begin a\nbegin b\nadd a k 1\nadd b k 2\ncommit b\ncommit a")[2..]
-    == [(3, :value("1")), (4, :waits(:holder(1))), (6, :done), (4, :value("3")), (5, :done)]
+  expect outcomes("begin a\nbegin b\nadd a k 1\nadd b k 2\ncommit b\ncommit a")[2..] == [
+    (3, :value("1")),
+    (4, :waits(:holder(1))),
+    (6, :published([Write { key: 0, value: "1" }])),
+    (4, :value("3")),
+    (5, :published([Write { key: 0, value: "3" }])),
+  ]
 }
 
 test "a commit waits for a required child, and fails if the child does" {
   start = "begin a\nbegin a/b\ncommit a\n"
   waits = (3, Outcome.waits(:required_children(1)))
-  expect outcomes("{start}commit a/b")[2..] == [waits, (4, :done), (3, :done)]
+  expect outcomes("{start}commit a/b")[2..] == [waits, (4, :done), (3, :published([]))]
   expect outcomes("{start}abort a/b")[2..]
     == [waits, (4, :failed(:aborted)), (3, :failed(:child_failed(2)))]
 }
 
 test "an abort doesn't wait behind its transaction's step" {
-  expect outcomes("begin a\nbegin b\nwrite a k 1\nread b k\nabort b\ncommit a")[3..]
-    == [(4, :waits(:holder(1))), (5, :failed(:aborted)), (4, :skipped), (6, :done)]
+  expect outcomes("begin a\nbegin b\nwrite a k 1\nread b k\nabort b\ncommit a")[3..] == [
+    (4, :waits(:holder(1))),
+    (5, :failed(:aborted)),
+    (4, :skipped),
+    (6, :published([Write { key: 0, value: "1" }])),
+  ]
 }
 
 test "a step that's still waiting when the script ends never runs" {
@@ -43,6 +52,7 @@ test "a step that's still waiting when the script ends never runs" {
 fn as_expected(outcome: Outcome) -> Expected {
   match outcome {
     :done => :done
+    :published(_) => :published
     :value(value) => :value(value)
     :waits(_) => :waits
     :failed(:aborted) => :failed(:aborted)
@@ -129,6 +139,10 @@ fn check_against_model(seed: Int) -> List<Sight> {
           expect plain.next_step() == at
           expect as_expected(outcome) == plain.take_step(at)
           check_view(plain, lines[at], outcome)
+          if outcome is :published(writes) {
+            for write in writes { saved[write.key] = write.value }
+          }
+
           if outcome is :failed(:overflow(_)) { sights.push(:overflow) }
           if outcome is :failed(:not_a_number(_)) { sights.push(:not_a_number) }
         }
@@ -138,7 +152,6 @@ fn check_against_model(seed: Int) -> List<Sight> {
         }
         :stopped(tx, :parent_committed) => expect plain.states[script.name(tx)] is :failed
         :stopped(tx, _) => plain.abort(script.name(tx))
-        :published(key, value) => saved[key] = value
       }
     }
 
