@@ -1,7 +1,7 @@
 import cli
 import io
 import system
-import ./report
+import ./batch { Batch }
 import ./schedule { Run }
 import ./script { Mistake, Script }
 import ./store { Change, Store }
@@ -33,19 +33,43 @@ fn print(text: Str) {
   io.write_stdout(text) catch e { fail Failure.output_lost("output was lost: {e}") }
 }
 
-// Prints a part of a run, once the commits that it reports are on the disk.
-fn save_and_print(edit database: Store, take changes: List<Change>, text: Str) {
-  claim before print(_) { (old changes).is_empty() or Store.save returned _ }
+// `changes` are the batch's writes, in order, with each key's name in place of its id.
+spec fn are_changes_of(changes: [Change], part: Batch, keys: [Text]) -> Bool {
+  changes.size == part.writes.size and every at, write in part.writes {
+    write.key < keys.size
+      and changes[at].key == keys[write.key]
+      and changes[at].value == write.value
+  }
+}
 
-  if not changes.is_empty() {
+// Prints a batch, once the commits that it reports are on the disk.
+fn save_and_print(edit database: Store, keys: [Text], part: Batch) {
+  claim before Store.save(_, changes) { are_changes_of(changes, part, keys) }
+  claim before print(text) {
+    text == part.text and (part.writes.is_empty() or Store.save returned _)
+  }
+
+  if not part.writes.is_empty() {
+    changes = part.writes.map(write => Change { key: keys[write.key], value: write.value })
     database.save(changes) catch e { fail Failure.store_failed("can't save: {e.detail()}") }
   }
 
-  print(text)
+  print(part.text)
 }
 
 fn run_script(folder: Path, steps: Script, sizes: Sizes) {
   claim never uses print except [save_and_print]
+  claim never uses Store.save except [save_and_print]
+  claim never uses Run.advance except [batch.next]
+
+  // No batch is passed over, and none follows one that couldn't be saved.
+  claim before save_and_print(_, keys, part) {
+    keys == steps.keys
+      and save_and_print never failed
+      and batch.next.calls.size == save_and_print.calls.size + 1
+      and last batch.next returned latest
+      and identical(latest, part)
+  }
 
   var database = Store.open(folder) catch e {
     fail Failure.store_failed("can't open the store: {e}")
@@ -53,26 +77,13 @@ fn run_script(folder: Path, steps: Script, sizes: Sizes) {
 
   database.set_checkpoint_size(sizes.checkpoint_bytes)
   var run = Run.new(steps, steps.keys.map(key => database.get(key)))
-  var changes = List<Change>(), out = ""
-  while run.advance() is some(events) {
-    for event in events {
-      if event is :step(_, :published(writes)) {
-        for write in writes {
-          changes.push(Change { key: steps.keys[write.key], value: write.value })
-        }
-      }
+  loop {
+    invariant batch.next.calls.size == save_and_print.calls.size
 
-      report.add_event(edit out, steps, event)
-    }
-
-    if out.size >= sizes.batch_bytes {
-      save_and_print(edit database, replace(edit changes, []), out)
-      out.clear()
-    }
+    part = batch.next(edit run, sizes.batch_bytes)
+    save_and_print(edit database, steps.keys, part)
+    if part.is_last { return }
   }
-
-  report.add_tree(edit out, run)
-  save_and_print(edit database, changes, out)
 }
 
 fn show(folder: Path) {

@@ -4,15 +4,14 @@ import ./family { Id, world }
 import ./schedule { Cause, Event, Obstacle, Outcome, Run }
 import ./script { Script, Step }
 
-pub fn add_event(edit out: Text, script: Script, event: Event) {
+pub fn event_text(script: Script, event: Event) -> Text {
   match event {
     :step(at, outcome) => {
       step = script.steps[at]
-      out.add("{step.line}: {step.text} -> {outcome_text(script, step, outcome)}\n")
+      "{step.line}: {step.text} -> {outcome_text(script, step, outcome)}\n"
     }
-    :stopped(tx, cause) => out.add("{script.name(tx)} failed: {cause_text(script, cause)}\n")
-    :deadlock(cycle) =>
-      out.add("deadlock: {cycle.map(link => link_text(script, link)).join("; ")}\n")
+    :stopped(tx, cause) => "{script.name(tx)} failed: {cause_text(script, cause)}\n"
+    :deadlock(cycle) => "deadlock: {cycle.map(link => link_text(script, link)).join("; ")}\n"
   }
 }
 

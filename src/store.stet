@@ -54,6 +54,9 @@ pub fn Store.get(self, key: Str) -> Text? { @contents.values.get(key) }
 // Makes all of the changes or none. They're on the disk when it returns.
 pub fn Store.save(edit self, take changes: List<Change>) {
   claim if succeeds { wal.BlockingLog.append returned _ }
+  claim before wal.BlockingLog.append(_, record) {
+    bytes.try_decode<Batch>(record) is some(saved) and saved.changes == old changes
+  }
 
   batch = Batch { changes, last_save: @contents.last_save + 1 }
   @log.append(bytes.encode(batch))
