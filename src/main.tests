@@ -1,4 +1,7 @@
 // These tests run the real main on a simulated machine.
+import random
+import ./model { Model }
+import ./random_scripts
 import server/scenarios {
   CommandResult, check_all_or_nothing, check_concurrent, run_command, start_command,
 }
@@ -292,6 +295,38 @@ test "whatever fails, a new store keeps every root that was reported as saved" w
 fn with_small_sizes(scene: fn()) {
   sizes = Sizes { batch_bytes: 1, checkpoint_bytes: 1 }
   scenarios.run(() => run_command_line(sizes), autostart: false, scene)
+}
+
+// Has the model take the steps that were printed, and expects the same values and the same saves.
+fn follow_transcript(edit plain: Model, printed: Str) {
+  for line in printed.lines() {
+    if line.strip_suffix(" failed: it lost a deadlock") is some(victim) { plain.abort(victim) }
+    if line.ends_with("when the script ended") { plain.abort(line.cut(' ').0) }
+    (step, some(outcome)) = line.cut_text(" -> ") else continue
+    number = step.cut(':').0.to_int() else panic("a step's line is numbered")
+    expected = plain.take_step(number - 1)
+    expect (outcome == "saved") == (expected is :published)
+    if expected is :value(value) {
+      expect outcome == if value is some(text) { "\"{text}\"" } else { "no value" }
+    }
+  }
+
+  expect plain.finished.size == plain.lines.size
+}
+
+test "random scripts, run one after another, leave what the model does" (seed: u32) with scenarios {
+  set_time_limit(120s)
+  var rng = random.new(seed), stored = Map<Text, Text>()
+  with_small_sizes(() => {
+    for _ in 0..5 {
+      lines = random_scripts.generate(edit rng)
+      var plain = Model.new(lines, stored)
+      follow_transcript(edit plain, run_lines([random_scripts.source(lines)]))
+      stored = plain.committed_values()
+      listing = stored.map((key, value) => "{key} {value}\n").sorted().join("")
+      expect run_command("show db") == CommandResult { stdout: listing }
+    }
+  })
 }
 
 // Only a checkpoint takes an overwritten value out of the log.

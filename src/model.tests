@@ -46,6 +46,15 @@ pub fn Model.seen_by(self, name: Str, key: Str) -> Text? {
   if name == "" { none } else { @seen_by(parent_of(name), key) }
 }
 
+pub fn Model.committed_values(self) -> Map<Text, Text> {
+  var values = Map<Text, Text>()
+  for action in @histories[""] {
+    if @seen_by("", action.key) is some(value) { values[action.key] = value }
+  }
+
+  values
+}
+
 fn wanted_lock(line: Line) -> Lock? {
   match line.verb {
     :read(key) | :check(key, _) => Lock { holder: line.actor, key, is_write: false }
