@@ -92,3 +92,13 @@ test "a store from before saves were numbered is still read, and added to" {
   database.close()
   expect read_all("db") == Map.of_pairs([("key0", "new"), ("key1", "old")])
 }
+
+test "a record that isn't a batch is refused, and not passed over" {
+  var log = wal.open_blocking("db", log_name, _ => true)
+  log.append("not a batch")
+  wal.ended(log)
+  _ = take log
+
+  expect read_all("db") fails _
+  expect Store.open("db") fails _
+}
