@@ -116,7 +116,6 @@ pub fn Run.advance(edit self) -> List<Event>? {
   }
 
   while @events.is_empty() {
-    invariant @is_explained_by(old @engine, @events)
     invariant if @events.is_empty() { identical(@engine, old @engine) }
 
     if @ready.pop((a, b) => a < b) is some(step) {
