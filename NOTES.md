@@ -15,7 +15,7 @@ SPEC.md leaves these open. Each has the answer that the program gives today.
 1. A child's writes reach its siblings only after it commits to their parent, and reach outsiders only when the root commits.
 2. Aborting a transaction removes all its descendants' work, and nobody else's.
 3. A parent can't commit while a required child is open or failed.
-4. What commits is what would have happened had the committed transactions run one at a time, in the order that they committed, with the failed ones left out. At each of its steps, even a transaction that fails has only seen what it would have seen running alone, after the work that its ancestors and the store had by then. A failure has no place in that order, so its cause may no longer hold when a replacement runs or the root commits. No child waits for its own ancestor's lock.
+4. What commits is what would have happened had the committed transactions run one at a time, in the order that they committed, with the failed ones left out. A parent's own steps keep their places among its children's commits. At each of its steps, even a transaction that fails has only seen what it would have seen running alone, after the work that its ancestors and the store had by then. A failure has no place in that order, so its cause may no longer hold when a replacement runs or the root commits. No child waits for its own ancestor's lock.
 5. Nobody is left waiting in a deadlock, and nobody is aborted for one that isn't there. There's a deadlock when the waits can't all end unless some open transaction's work is lost, by an abort or by being discarded. A root that could still commit only loses one that no commits could have ended.
 6. A root that was reported as committed survives a crash or a power cut. No root is ever saved in part, and nothing else is saved.
 

@@ -59,25 +59,31 @@ A script has a step on each line, and a line that starts with `#` is a comment. 
 
 A step waits for a lock unless every conflicting holder is its own transaction or an ancestor. That transaction's later steps queue behind it, including the `begin` of a child, but not an `abort`. Of the steps that can run, the earliest in the script goes first, so a run can be repeated exactly. Whatever is still open at the end is aborted.
 
-A deadlock needn't be between two waiters. If a parcel of `east` waits for a lock that `west` holds, and a parcel of `west` for one that `east` holds, neither root can finish. The engine prints the cycle as it forms, and gives up an optional child rather than a root where the cycle has one.
+A deadlock needn't be between two waiters. If a parcel of `east` waits for a lock that `west` holds, and a parcel of `west` for one that `east` holds, neither root can finish. The engine prints the cycle as it forms, and gives up an optional child rather than a root where the cycle has one. It doesn't look ahead in the script, so a cycle counts even if a later `abort`, or a commit that discards an optional child, would have ended it.
 
 ## How sure it is
 
 **Proved,** for every call that returns:
 - No committed parent has a required child that's open or failed.
-- A read only returns a version that's committed, its own or an ancestor's. A write only happens when every other holder of the key is an ancestor.
-- An abort removes every version that the transaction or a descendant owns, and leaves all others as they were.
-- No write, abort or child's commit changes a committed value. A root's commit lists each key that it changes for saving.
-- A batch of output that comes with changes is only printed after a save to the log has succeeded.
+- A read only returns a version that's committed, its own or an ancestor's, and takes the read lock. A write only happens when every other holder of the key is an ancestor, and becomes the key's newest version.
+- A commit gives the parent all of the transaction's versions and read locks, and none of an open child's. The parent's own version of a key only goes if the child's takes its place, and everyone else's are left as they were.
+- An abort removes every version and read lock of the transaction and its descendants, and leaves all others as they were.
+- Only open transactions hold locks, apart from the store itself.
+- Committed values only change at a root's commit. That step's outcome carries just that root's writes, and they're the new values.
+- A step's line and its writes go into the same batch. A batch's writes, in order, turn the committed values before it into those after it.
+- A batch that has writes is only printed after a record of just those writes has been added to the log. No batch is passed over, and none follows a save that failed.
 
-These proofs take the tree as they're given it. Building it from the script's names, putting the right changes in that save, and wording the output are only tested.
+These proofs take the tree and the keys as they're given them, and end where a record is handed to the log. Building the tree and numbering the keys from the script's names, starting a run from the stored values, and wording the output, including "saved", are only tested. So is passing each step's own value to the engine.
 
 **Only tested:**
-- Scheduling, waking, what a commit passes up, the release of read locks, replacements, and finding every deadlock and no false one. Random scripts are compared step by step with a plain model, and their committed work is replayed one transaction at a time. The choice of victim has examples.
-- That a root reported as saved survives, and that none is saved in part. A simulation tries kills, power cuts and disk failures, and two commands at once.
+- Scheduling, waking, sums, replacements, and that no child waits for an ancestor's lock. Random scripts on random stores are compared step by step with a plain model. Others are run one after another through the command, on one store.
+- The one-at-a-time order of rule 4 in NOTES.md. After each step of a random script, all that its transaction has seen is replayed in that order. The reason that a child failed isn't part of the order, and may be out of date when its root commits.
+- That every deadlock is found, none is invented, and the right transaction loses. The model checks each cycle and works out its victim, but accepts any cycle where there are several. It also checks that a root which could still commit only loses one that no commits could have ended, and that a script which ends all that it begins leaves nobody waiting.
+- Replaying the log, checkpoints, that a root reported as saved survives, and that none is saved in part. A simulation tries kills, power cuts and disk failures, during saves, checkpoints and recovery, and two commands at once. Its checkpoints are made small.
+- That a damaged store is refused. Each file of a small store is cut and changed at every byte that's in use. NOTES.md has the exceptions.
 
-**Checked at run time:** that only an open transaction takes a step, and that descendants give up their versions before their ancestors do.
+**Checked at run time:** that only an open transaction takes a step, that a committing transaction's parent is open and its open children lie within it, and that descendants give up their versions before their ancestors do.
 
 ## Size
 
-The data and the script are held in memory. On a four-core machine, 200,000 roots (1.2 million steps) take about a second, and so do 200,000 children who all wait for one key. A root with 3 million writes takes 6 s and 2.5 GB. Each new wait searches the chain of waits ahead of it, so one chain of 5,000 transactions takes a second, and one of 30,000 takes 37 s.
+The data and the script are held in memory. On a four-core machine, 200,000 roots (1.2 million steps) take about a second, and so do 200,000 children who all wait for one key. A root with 3 million short writes takes 4 s and 1.6 GB. Each new wait searches the chain of waits ahead of it, so one chain of 5,000 transactions takes a second, and one of 30,000 takes 37 s.
