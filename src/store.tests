@@ -63,6 +63,18 @@ test "a store is whole or refused, wherever one of its files is cut or changed" 
   expect read_all("db") == expected
 }
 
+test "what's left of a long save is still there once the store has been refused" {
+  var database = Store.open("db")
+  database.save(numbered(1, "first"))
+  database.save([Change { key: "long", value: "{".".repeat(300_000)}precious, and cut off" }])
+  database.close()
+  end = Fs.files["db/log.0"].find_bytes(", and cut off") else panic("the log has the value")
+  Fs.files["db/log.0"].truncate(end)
+
+  expect Store.open("db") fails _
+  expect Fs.files.any((_, contents) => contents.contains("precious"))
+}
+
 test "a store whose log is gone isn't taken for a new one" {
   _ = save_three_keys("")
   for name in ["log.0", "log.1"] { io.remove("db/{name}") }
