@@ -44,22 +44,43 @@ fn save_three_keys(checkpoint_after: Str) -> Map<Text, Text> {
   Map.of_pairs([("a", "1"), ("b", "1"), ("c", "1")])
 }
 
-test "a store is whole or refused, wherever one of its files is cut or changed" {
+// Expects both ways into the store to give every value, or else to refuse it and change no file.
+fn expect_whole_or_untouched(expected: Map<Text, Text>) {
+  before = copy Fs.files
+  shown: Map<Text, Text>? = read_all("db") catch _ { none }
+  expect (shown is none or shown == expected) and Fs.files == before
+
+  database = Store.open("db") catch _ {
+    expect Fs.files == before
+    return
+  }
+
+  expect database.contents.values == expected
+  database.close()
+}
+
+test "a store is whole, or refused and untouched, whichever file is lost, cut or changed" {
   expected = save_three_keys(each("", "b", "c"))
-  path = each("db/log.0", "db/log.1", "db/last_save")
-  original = copy Fs.files[path]
+  name = each("log.0", "log.1", "last_save")
+  path = "db/{name}"
+  intact = copy Fs.files
+  original = intact[path]
   last_used = original.find_last_where(byte => byte != 0) else panic("no file is empty")
   for at in 0..=last_used {
     var changed = copy original
     changed[at] ^= 1
     for damaged in [copy original[..at], changed] {
+      Fs.files = intact
       Fs.files[path] = damaged
-      found = read_all("db") catch _ { continue }
-      expect found == expected
+      expect_whole_or_untouched(expected)
     }
   }
 
-  Fs.files[path] = original
+  Fs.files = intact
+  io.remove("db/{name}")
+  expect_whole_or_untouched(expected)
+
+  Fs.files = intact
   expect read_all("db") == expected
 }
 
