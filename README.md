@@ -80,7 +80,7 @@ These proofs take the tree and the keys as they're given them, and end where a r
 - The one-at-a-time order of rule 4 in NOTES.md. After each step of a random script, all that its transaction has seen is replayed in that order. The reason that a child failed isn't part of the order, and may be out of date when its root commits.
 - That every deadlock is found, none is invented, and the right transaction loses. The model checks each cycle and works out its victim, but accepts any cycle where there are several. It also checks that a root which could still commit only loses one that no commits could have ended, and that a script which ends all that it begins leaves nobody waiting.
 - Replaying the log, checkpoints, that a root reported as saved survives, and that none is saved in part. A simulation tries kills, power cuts and disk failures, during saves, checkpoints and recovery, and two commands at once. Its checkpoints are made small.
-- That a damaged store is refused. Each file of a small store is cut and changed at every byte that's in use. NOTES.md has the exceptions.
+- That a damaged store is refused, and left as it was. Each file of a small store is removed, and cut and changed at every byte that's in use. NOTES.md has the exceptions.
 
 **Checked at run time:** that only an open transaction takes a step, that a committing transaction's parent is open and its open children lie within it, and that descendants give up their versions before their ancestors do.
 

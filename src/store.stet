@@ -31,6 +31,10 @@ pub type Store { folder: Path, contents: Contents, log: wal.BlockingLog, _lock: 
 pub fn Store.open(folder: Path) -> Store {
   io.make_folders(folder)
   lock = io.lock("{folder}/")
+
+  // Opening the log trims a damaged end, so a store that could be refused for one is read first.
+  if io.exists("{folder}/{note_name}") { _ = read_checked(folder) }
+
   var contents = Contents {}
   log = wal.open_blocking(folder, log_name, record => replay(edit contents, record))
   check_complete(folder, contents)
@@ -40,10 +44,14 @@ pub fn Store.open(folder: Path) -> Store {
 // Returns every key and its value, without changing the files.
 pub fn read_all(folder: Path) -> Map<Text, Text> {
   _lock = io.lock("{folder}/", shared: true)
+  read_checked(folder).values
+}
+
+fn read_checked(folder: Path) -> Contents {
   var contents = Contents {}
   wal.read(folder, log_name, record => replay(edit contents, record))
   check_complete(folder, contents)
-  contents.values
+  contents
 }
 
 // A checkpoint is due once the log has grown by this much, and by the size of the last one.
