@@ -1,5 +1,6 @@
 // These tests run the real main on a simulated machine.
 import random
+import sim
 import ./model { Model }
 import ./random_scripts
 import server/scenarios {
@@ -436,6 +437,26 @@ test "a log that has lost its end is refused, until its note is removed" with sc
 
     scenarios.remove_file("db/last_save")
     expect run_command("show db") == CommandResult { stdout: "a 1\n" }
+  })
+}
+
+// Moves the store `db` aside to `old`, and puts `backup` in its place.
+fn restore_backup() {
+  io.rename("db", "old")
+  io.rename("backup", "db")
+}
+
+test "a backup that's restored during a run can be read" with scenarios {
+  with_small_sizes(() => {
+    expect run_command("run backup -", input: token_moves(1, 1)).exit_code == 0
+    _ = run_lines([token_moves(1, 2)])
+    _ = sim.pause_at_file_operation(
+      each(1..=120),
+      1m,
+      () => run_command("run db -", input: token_moves(3, 4)),
+      _ => restore_backup(),
+    )
+    expect run_command("show db").stderr == ""
   })
 }
 
