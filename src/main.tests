@@ -446,17 +446,35 @@ fn restore_backup() {
   io.rename("backup", "db")
 }
 
-test "a backup that's restored during a run can be read" with scenarios {
+// Returns how many roots have added to the store's count. It has to be readable.
+fn count_in(folder: Str) -> Int {
+  shown = run_command("show {folder}")
+  expect shown.stderr == ""
+  shown.stdout.trim().trim_prefix("k ").to_int() else panic("the store has just the count")
+}
+
+test "whenever a store is swapped for a backup, a run only changes one of them" with scenarios {
+  set_time_limit(120s)
+  most_operations = 170
+  (in_store, in_backup) = each((3, 1), (1, 3))
+  operation = each(1..=most_operations)
   with_small_sizes(() => {
-    expect run_command("run backup -", input: token_moves(1, 1)).exit_code == 0
-    _ = run_lines([token_moves(1, 2)])
-    _ = sim.pause_at_file_operation(
-      each(1..=120),
+    for _ in 0..in_store { _ = run_lines([one_root]) }
+    for _ in 0..in_backup { _ = run_command("run backup -", input: one_root) }
+    (result, swapped) = sim.pause_at_file_operation(
+      operation,
       1m,
-      () => run_command("run db -", input: token_moves(3, 4)),
+      () => run_command("run db -", input: "{one_root}begin b\nadd b k 1\ncommit b"),
       _ => restore_backup(),
     )
-    expect run_command("show db").stderr == ""
+
+    if operation == most_operations { expect swapped is none }  // So none was left out.
+    if swapped is none { restore_backup() }
+
+    (to_store, to_backup) = (count_in("old") - in_store, count_in("db") - in_backup)
+    reported = result.stdout.count("-> saved")
+    expect min(to_store, to_backup) == 0 and reported <= to_store + to_backup <= reported + 1
+    expect result.exit_code == if reported == 2 { 0 } else { 1 }
   })
 }
 
