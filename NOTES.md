@@ -29,6 +29,7 @@ SPEC.md leaves these open. Each has the answer that the program gives today.
 - When the script ends, all open roots are aborted together, so no waiting step runs because of it.
 - Commits are saved in batches, each before its lines are printed. After a crash, a failed save or lost output, the store has the run's first few root commits: all that were printed, and perhaps more.
 - Commands on one store take turns. A `run` waits for any other command, and a `show` waits for a `run`.
+- If the store's folder is moved or replaced during a run, the run saves nothing to the folder that took its place, and fails at its next save or soon after.
 - `show` sorts keys by their bytes, and fails if there's no store. The first save to a new store prints a notice on standard error.
 - A store that has lost or damaged a batch that was printed is refused, even if its log was only cut short, and its files are left as they were. To tell, each save's number is noted in the file `last_save` before its lines are printed. Damage to a batch that was never noted can't be told from a write that was cut short, and that batch is dropped.
 - If `last_save` can't be written, the save stands, with a warning on standard error. If it's missing, as in a store from an earlier version, a log that has lost its end is taken as it is. So removing it accepts such a loss.

@@ -25,20 +25,26 @@ const keys_per_checkpoint_record = 1000
 // What the records so far add up to.
 data Contents { values: Map<Text, Text> = Map(), last_save: Int = 0 }
 
-pub type Store { folder: Path, contents: Contents, log: wal.BlockingLog, _lock: io.Lock }
+// The folder is held open like the log, so that the note stays beside it even if they're moved.
+pub type Store { folder: io.Folder, contents: Contents, log: wal.BlockingLog, _lock: io.Lock }
 
 // Opens the store, or makes an empty one. Other runs wait until this one has dropped it.
-pub fn Store.open(folder: Path) -> Store {
-  io.make_folders(folder)
-  lock = io.lock("{folder}/")
+pub fn Store.open(path: Path) -> Store {
+  folder = io.Folder.open_or_create(path)
+  lock = folder.lock()
 
   // Opening the log trims a damaged end, so a store that could be refused for one is read first.
-  if io.exists("{folder}/{note_name}") { _ = read_checked(folder) }
+  if io.exists("{path}/{note_name}") { _ = read_checked(path) }
 
   var contents = Contents {}
-  log = wal.open_blocking(folder, log_name, record => replay(edit contents, record))
-  check_complete(folder, contents)
+  log = wal.open_blocking(path, log_name, record => replay(edit contents, record))
+  if not is_still_at(folder, path) { fail error.other("its folder was moved or replaced") }
+  check_complete(path, contents)
   Store { folder, contents, log, _lock: lock }
+}
+
+fn is_still_at(folder: io.Folder, path: Path) -> Bool {
+  folder.stat() is some(held) and io.stat(path) is some(named) and held.is_same_file(named)
 }
 
 // Returns every key and its value, without changing the files.
@@ -74,8 +80,8 @@ pub fn Store.save(edit self, take changes: List<Change>) {
 }
 
 // The changes are safe by now, so to fail would only invite a second run of them.
-fn note_last_save(folder: Path, number: Int) {
-  io.save("{folder}/{note_name}", "{number}\n") catch e {
+fn note_last_save(folder: io.Folder, number: Int) {
+  folder.save(note_name, "{number}\n") catch e {
     Log.line("clearance: saved, but damage to this save could go unnoticed: {e}")
   }
 }
