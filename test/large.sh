@@ -47,3 +47,17 @@ awk 'BEGIN {
 }' | "$PROGRAM" run ring.db - > out
 test "$(grep -c '^deadlock: ' out)" -eq 1
 test "$("$PROGRAM" show ring.db | wc -l)" -eq 2999
+
+# Three consignments of 60,000 parcels, each of which waits for its like in the one before.
+awk 'BEGIN {
+  for (r = 0; r < 3; r++) {
+    printf "begin r%d\n", r
+    for (i = 0; i < 60000; i++) {
+      printf "begin r%d/p%d\nwrite r%d/p%d k%d.%d 1\n", r, i, r, i, r, i
+      printf "read r%d/p%d k%d.%d\ncommit r%d/p%d\n", r, i, r - 1, i, r, i
+    }
+  }
+  for (r = 0; r < 3; r++) printf "commit r%d\n", r
+}' > line
+(ulimit -t 15; "$PROGRAM" run line.db line > out)
+test "$("$PROGRAM" show line.db | wc -l)" -eq 180000
