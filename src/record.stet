@@ -85,6 +85,21 @@ pub fn Record.blockers(self, tx: Span, mode: Mode) -> List<Span> {
   found
 }
 
+// Returns the first of the `blockers`, without going through the rest.
+pub fn Record.first_blocker(self, tx: Span, mode: Mode) -> Span? {
+  for version in @versions {
+    if not version.owner.contains(tx) { return version.owner }
+  }
+
+  if mode is :writing {
+    for reader in @readers {
+      if not reader.contains(tx) { return reader }
+    }
+  }
+
+  none
+}
+
 // Takes the read lock, and returns the value that `tx` sees.
 pub fn Record.read(edit self, tx: Span) -> Text? {
   proved require @is_free_for(tx, :reading)

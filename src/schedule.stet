@@ -172,7 +172,8 @@ fn Run.obstacle(self, at: StepId) -> Obstacle? {
   if not family.is_open(step.tx) { return none }
 
   if step.request() is some(request) and not @engine.allows(step.tx, request) {
-    return :holder(@engine.blockers(step.tx, request)[0].id)
+    holder = @engine.records[request.key].first_blocker(family.span(step.tx), request.mode)
+    return :holder(holder?.id else panic("a lock is only refused for a holder"))
   }
 
   if step.action is :begin(child) and @script.transactions[child].replaces is some(original) {

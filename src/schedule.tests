@@ -139,6 +139,7 @@ fn check_against_model(seed: Int) -> List<Sight> {
           expect plain.next_step() == at
           expect as_expected(outcome) == plain.take_step(at)
           check_view(plain, lines[at], outcome)
+          if outcome is :waits(:holder(tx)) { expect plain.blockers(at).has(script.name(tx)) }
           if outcome is :published(writes) {
             for write in writes { saved[write.key] = write.value }
           }
