@@ -8,6 +8,7 @@
 // Each deadlock is broken as it forms, so a search only has to look at what the last step changed.
 import ./engine { Engine, KeyId, Request }
 import ./family { Id }
+import ./hints { Hints }
 import ./script { Script, StepId }
 import ./waits { Waits }
 
@@ -15,8 +16,15 @@ import ./waits { Waits }
 pub data Link { step: StepId, holder: Id }
 
 // Returns a deadlock that `tx` has closed by starting to wait.
-pub fn after_wait(engine: Engine, waits: Waits, tx: Id, request: Request) -> List<Link>? {
+pub fn after_wait(
+  engine: Engine,
+  waits: Waits,
+  hints: Hints,
+  tx: Id,
+  request: Request,
+) -> List<Link>? {
   for head in engine.family.lineage(tx) {
+    if not (waits.is_only_one(head, request) and hints.may_be_waited_for(head)) { continue }
     if cycle_through(engine, waits, head, [request]) is some(cycle) { return cycle }
   }
 

@@ -3,6 +3,7 @@
 import ./deadlock { Link }
 import ./engine { Ending, Engine, KeyId, Request, Write }
 import ./family { Id, world }
+import ./hints { Hints }
 import ./record { Mode }
 import ./script { Access, Script, Step, StepId }
 import ./waits { Waits }
@@ -45,6 +46,7 @@ pub type Run {
   pub readonly engine: Engine,
   pub readonly causes: Map<Id, Cause>,
   waits: Waits,
+  hints: Hints,
   progress: List<Progress>,
   following: List<StepId?>,  // For each step, its transaction's next one.
   is_finished: List<Bool>,
@@ -69,6 +71,7 @@ pub fn Run.new(script: Script, take values: List<Text?>) -> Run {
     engine: Engine.new(script.transactions.map(transaction => transaction.member), values),
     causes: Map(),
     waits: Waits.new(progress.size),
+    hints: Hints.new(),
     progress,
     following,
     is_finished: List.filled(script.steps.size, false),
@@ -159,6 +162,7 @@ fn Run.attempt(edit self, at: StepId) {
 
   request = step.request() else return
   @offer_lock(request.key)
+  @hints.note_grant(@engine, step.tx, request)
   while @engine.family.is_open(step.tx)
       and deadlock.after_grant(@engine, @waits, step.tx, request.key) is some(cycle) {
     @break_deadlock(cycle)
@@ -196,8 +200,9 @@ fn Run.start_waiting(edit self, at: StepId, obstacle: Obstacle) {
   @progress[step.tx].waiting = at
   request = step.request() else return
   @waits.add(@engine.family, step.tx, request, at)
+  @hints.note_wait(@engine, request)
   while @engine.family.is_open(step.tx)
-      and deadlock.after_wait(@engine, @waits, step.tx, request) is some(cycle) {
+      and deadlock.after_wait(@engine, @waits, @hints, step.tx, request) is some(cycle) {
     @break_deadlock(cycle)
   }
 }

@@ -33,6 +33,12 @@ pub fn Waits.first(self, head: Id, request: Request) -> StepId? {
   (try @by_family[head].get(request)).first()
 }
 
+// Returns whether just one of `head` and its descendants has this request. A second doesn't make
+// the family wait for anyone new.
+pub fn Waits.is_only_one(self, head: Id, request: Request) -> Bool {
+  @by_family[head].get(request)?.size() == 1
+}
+
 pub fn Waits.has_any(self, head: Id) -> Bool { not @by_family[head].is_empty() }
 
 // Returns the locks that `head` and its descendants are waiting for.
