@@ -19,26 +19,34 @@ pub data Link { step: StepId, holder: Id }
 pub fn after_wait(
   engine: Engine,
   waits: Waits,
-  hints: Hints,
+  edit hints: Hints,
   tx: Id,
   request: Request,
 ) -> List<Link>? {
   for head in engine.family.lineage(tx) {
     if not (waits.is_only_one(head, request) and hints.may_be_waited_for(head)) { continue }
-    if cycle_through(engine, waits, head, [request]) is some(cycle) { return cycle }
+    var reached_by = Map<Id, Edge>()
+    explore(engine, waits, head, request, edit reached_by)
+    if cycle_through(engine, waits, edit hints, head, reached_by) is some(cycle) { return cycle }
   }
 
   none
 }
 
 // Returns a deadlock that `tx` has closed by taking a lock that others are waiting for.
-pub fn after_grant(engine: Engine, waits: Waits, tx: Id, key: KeyId) -> List<Link>? {
+pub fn after_grant(
+  engine: Engine,
+  waits: Waits,
+  edit hints: Hints,
+  tx: Id,
+  key: KeyId,
+) -> List<Link>? {
   for head in engine.family.lineage(tx) {
     is_wanted_outside = waits.count(engine.family.parent(head), key) > waits.count(head, key)
-    if is_wanted_outside
-        and cycle_through(engine, waits, head, waits.requests(head)) is some(cycle) {
-      return cycle
-    }
+    if not is_wanted_outside { continue }
+    var reached_by = Map<Id, Edge>()
+    explore_family(engine, waits, edit hints, head, edit reached_by)
+    if cycle_through(engine, waits, edit hints, head, reached_by) is some(cycle) { return cycle }
   }
 
   none
@@ -47,14 +55,19 @@ pub fn after_grant(engine: Engine, waits: Waits, tx: Id, key: KeyId) -> List<Lin
 // Someone in the family of `from` waits for a lock in a sibling's family.
 data Edge { from: Id, link: Link }
 
-// Returns a shortest cycle among `start` and its siblings that leaves it by one of `requests`.
-fn cycle_through(engine: Engine, waits: Waits, start: Id, requests: [Request]) -> List<Link>? {
-  var reached_by = Map<Id, Edge>(), visited = 0
-  explore(engine, waits, start, requests, edit reached_by)
+// Returns a shortest cycle among `start` and its siblings that leaves it by one of `exits`.
+fn cycle_through(
+  engine: Engine,
+  waits: Waits,
+  edit hints: Hints,
+  start: Id,
+  take exits: Map<Id, Edge>,
+) -> List<Link>? {
+  var reached_by = exits, visited = 0
   while not reached_by.has(start) {
     if visited == reached_by.size { return none }
     head = reached_by.key_at(visited)
-    explore(engine, waits, head, waits.requests(head), edit reached_by)
+    explore_family(engine, waits, edit hints, head, edit reached_by)
     visited += 1
   }
 
@@ -69,22 +82,42 @@ fn cycle_through(engine: Engine, waits: Waits, start: Id, requests: [Request]) -
   cycle
 }
 
-// Adds the siblings of `head` that stand in the way of these requests, and have waits of their own.
+// Explores the family's requests, until the hints say that there's nobody left to find.
+fn explore_family(
+  engine: Engine,
+  waits: Waits,
+  edit hints: Hints,
+  head: Id,
+  edit reached_by: Map<Id, Edge>,
+) {
+  full_size = hints.ahead_of(engine, waits, head)
+    .map(ahead => reached_by.size + ahead.count(sibling => is_new_lead(waits, reached_by, sibling)))
+  for at in 0..waits.request_count(head) {
+    if reached_by.size == full_size { return }
+    explore(engine, waits, head, waits.request_at(head, at), edit reached_by)
+  }
+
+  if reached_by.size != full_size { hints.survey(engine, waits, head) }
+}
+
+// Adds the siblings of `head` that stand in the way of this request, and have waits of their own.
 fn explore(
   engine: Engine,
   waits: Waits,
   head: Id,
-  requests: [Request],
+  request: Request,
   edit reached_by: Map<Id, Edge>,
 ) {
-  for request in requests {
-    for holder in engine.blockers(head, request) {
-      sibling = engine.family.sibling_containing(head, holder) else continue
-      if not waits.has_any(sibling) or reached_by.has(sibling) { continue }
-      step = waits.first(head, request) else panic("someone in the family made the request")
-      reached_by[sibling] = Edge { from: head, link: Link { step, holder: holder.id } }
-    }
+  for holder in engine.blockers(head, request) {
+    sibling = engine.family.sibling_containing(head, holder) else continue
+    if not is_new_lead(waits, reached_by, sibling) { continue }
+    step = waits.first(head, request) else panic("someone in the family made the request")
+    reached_by[sibling] = Edge { from: head, link: Link { step, holder: holder.id } }
   }
+}
+
+fn is_new_lead(waits: Waits, reached_by: Map<Id, Edge>, sibling: Id) -> Bool {
+  waits.has_any(sibling) and not reached_by.has(sibling)
 }
 
 // Returns whom to abort. The loss of any waiter or holder removes its link, and the victim is all

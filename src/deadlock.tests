@@ -56,6 +56,11 @@ test "taking a lock can close a cycle, with no new wait" {
   expect victims(waits) == "" and victims("{waits}; read a/p z") == "b"
 }
 
+test "a reader can be in a cycle, though the key's first waiter had no need to wait for it" {
+  locks = "begin a; begin a/p optional; begin a/q; begin b; write a x 1; read a/p x; write a/q y 1"
+  expect victims("{locks}; read b x; write a/q x 2; read a/p y") == "a/p"
+}
+
 test "one wait can close several cycles" {
   expect victims(
     "begin a; begin b; begin c; write a x 1; read b y; read c y; read b x; read c x; write a y 1"

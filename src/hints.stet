@@ -1,11 +1,21 @@
 // What's remembered between searches for a deadlock, so that a crowd of waits isn't gone through
 // again for each new one. A hint may lead to a search that finds nothing, but never hides a cycle.
 import ./engine { Engine, KeyId, Request }
-import ./family { Id, world }
+import ./family { Id, Span, world }
+import ./waits { Waits }
+
+data Grant { holder: Span, request: Request }
+
+// The siblings that may be in one family's way, as of the first `grants_seen` grants. A new wait is
+// added at once. A grant is only added when the survey is next used, as it may concern a great many
+// families.
+data Survey { ahead: Set<Id>, grants_seen: Size }
 
 pub type Hints {
   contested: Set<KeyId> = Set(),  // The keys that anyone has waited for.
   waited_for: Set<Id> = Set(),    // The families that have held one since then.
+  grants: List<Grant> = [],       // The locks that have been taken on them.
+  surveys: Map<Id, Survey> = Map(),
 }
 
 pub fn Hints.new() -> Hints { Hints {} }
@@ -13,16 +23,60 @@ pub fn Hints.new() -> Hints { Hints {} }
 // If it's false, nobody waits for a lock in the family of `head`, so it's in no cycle.
 pub fn Hints.may_be_waited_for(self, head: Id) -> Bool { @waited_for.has(head) }
 
-// Has to be called whenever a step starts to wait for a lock.
-pub fn Hints.note_wait(edit self, engine: Engine, request: Request) {
+// Has to be called whenever `tx` has been added to `waits`.
+pub fn Hints.note_wait(edit self, engine: Engine, waits: Waits, tx: Id, request: Request) {
   if @contested.add(request.key) {
     for holder in engine.blockers(world, Request { ..request, mode: :writing }) {
       @waited_for.extend(engine.family.lineage(holder.id))
+    }
+  }
+
+  for head in engine.family.lineage(tx) {
+    if @surveys.has(head) and waits.is_only_one(head, request) {
+      @add_to_survey(engine, waits, head, engine.blockers(head, request))
     }
   }
 }
 
 // Has to be called whenever `tx` takes a lock.
 pub fn Hints.note_grant(edit self, engine: Engine, tx: Id, request: Request) {
-  if @contested.has(request.key) { @waited_for.extend(engine.family.lineage(tx)) }
+  if not @contested.has(request.key) { return }
+  @waited_for.extend(engine.family.lineage(tx))
+  @grants.push(Grant { holder: engine.family.span(tx), request })
+}
+
+// Goes through the family's waits, and remembers whom they're for.
+pub fn Hints.survey(edit self, engine: Engine, waits: Waits, head: Id) {
+  @surveys[head] = Survey { ahead: Set(), grants_seen: @grants.size }
+  for at in 0..waits.request_count(head) {
+    if not @surveys.has(head) { return }
+    @add_to_survey(engine, waits, head, engine.blockers(head, waits.request_at(head, at)))
+  }
+}
+
+// Returns every sibling that's in the way of the family of `head`, and perhaps some that no longer
+// are. It's none if there's no survey, or if a new one would be less work than catching up.
+pub fn Hints.ahead_of(edit self, engine: Engine, waits: Waits, head: Id) -> List<Id>? {
+  edit survey = try @surveys.get(head)
+  unseen = @grants[replace(edit survey.grants_seen, @grants.size)..]
+  if unseen.size > waits.request_count(head) {
+    @surveys.swap_remove(head)
+    return none
+  }
+
+  in_the_way = unseen.filter(grant => waits.conflicts_with(head, grant.request))
+  @add_to_survey(engine, waits, head, in_the_way.map(grant => grant.holder))
+  @surveys.get(head)?.ahead.keys()
+}
+
+// A survey that outgrows the family's requests would save nothing, so it's dropped.
+fn Hints.add_to_survey(edit self, engine: Engine, waits: Waits, head: Id, holders: [Span]) {
+  for holder in holders {
+    sibling = engine.family.sibling_containing(head, holder) else continue
+    edit ahead = @surveys[head].ahead
+    if ahead.add(sibling) and ahead.size > waits.request_count(head) {
+      @surveys.swap_remove(head)
+      return
+    }
+  }
 }

@@ -164,7 +164,7 @@ fn Run.attempt(edit self, at: StepId) {
   @offer_lock(request.key)
   @hints.note_grant(@engine, step.tx, request)
   while @engine.family.is_open(step.tx)
-      and deadlock.after_grant(@engine, @waits, step.tx, request.key) is some(cycle) {
+      and deadlock.after_grant(@engine, @waits, edit @hints, step.tx, request.key) is some(cycle) {
     @break_deadlock(cycle)
   }
 }
@@ -200,9 +200,9 @@ fn Run.start_waiting(edit self, at: StepId, obstacle: Obstacle) {
   @progress[step.tx].waiting = at
   request = step.request() else return
   @waits.add(@engine.family, step.tx, request, at)
-  @hints.note_wait(@engine, request)
+  @hints.note_wait(@engine, @waits, step.tx, request)
   while @engine.family.is_open(step.tx)
-      and deadlock.after_wait(@engine, @waits, @hints, step.tx, request) is some(cycle) {
+      and deadlock.after_wait(@engine, @waits, edit @hints, step.tx, request) is some(cycle) {
     @break_deadlock(cycle)
   }
 }

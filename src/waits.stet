@@ -41,8 +41,15 @@ pub fn Waits.is_only_one(self, head: Id, request: Request) -> Bool {
 
 pub fn Waits.has_any(self, head: Id) -> Bool { not @by_family[head].is_empty() }
 
-// Returns the locks that `head` and its descendants are waiting for.
-pub fn Waits.requests(self, head: Id) -> List<Request> { @by_family[head].keys() }
+// These give the locks that `head` and its descendants are waiting for.
+pub fn Waits.request_count(self, head: Id) -> Size { @by_family[head].size }
+pub fn Waits.request_at(self, head: Id, at: Size) -> Request { @by_family[head].key_at(at) }
+
+// Returns whether an outsider who had this lock would keep anyone in the family waiting.
+pub fn Waits.conflicts_with(self, head: Id, lock: Request) -> Bool {
+  @by_family[head].has(Request { ..lock, mode: :writing })
+    or (lock.mode is :writing and @by_family[head].has(Request { ..lock, mode: :reading }))
+}
 
 // Returns how many of `head` and its descendants are waiting for the key.
 pub fn Waits.count(self, head: Id, key: KeyId) -> Int {

@@ -4,7 +4,7 @@
 set -eu
 
 parcels=160000
-cpu_seconds=6  # Each takes under one.
+cpu_seconds=6  # Each takes one at most.
 failures=0
 
 # Each of `ships` roots has its share of the parcels, and each parcel takes one step on a key:
