@@ -65,7 +65,7 @@ A deadlock needn't be between two waiters. If a parcel of `east` waits for a loc
 
 **Proved,** for every call that returns:
 - No committed parent has a required child that's open or failed.
-- A read only returns a version that's committed, its own or an ancestor's, and takes the read lock. A write only happens when every other holder of the key is an ancestor, and becomes the key's newest version.
+- A read only returns a version that's committed, its own or an ancestor's, and takes the read lock. A write only happens when every other holder of the key is an ancestor, and becomes the key's newest version. It changes nobody else's version or read lock.
 - A commit gives the parent all of the transaction's versions and read locks, and none of an open child's. The parent's own version of a key only goes if the child's takes its place, and everyone else's are left as they were.
 - An abort removes every version and read lock of the transaction and its descendants, and leaves all others as they were.
 - Only open transactions hold locks, apart from the store itself.

@@ -100,6 +100,7 @@ pub fn Engine.write(edit self, tx: Id, key: KeyId, take value: Text?) {
   proved require @is_free_for(tx, key, :writing)
   claim @records[key].newest() == Version { owner: @family.span(tx), value: old value }
   claim @changes_only(old self, key)
+  claim @records[key].differs_only_by((old @records)[key], @family.span(tx))
   claim @keeps_committed(old self)
 
   @held[tx].add(key)

@@ -113,16 +113,21 @@ pub fn Record.read(edit self, tx: Span) -> Text? {
   @newest().value
 }
 
+// Only the version that `tx` owns is different from `before`. So its ancestors keep theirs, for an
+// abort to bring back, and gain none that a sibling could read.
+pub spec fn Record.differs_only_by(self, before: Record, tx: Span) -> Bool {
+  identical(@readers, before.readers)
+    and (every at, version in before.versions {
+      version.owner.id == tx.id or (at < @versions.size - 1 and @versions[at] == version)
+    })
+    and every version in @versions { version.owner == tx or before.versions.has(version) }
+}
+
 // Takes the write lock, and makes `value` the version that `tx` owns.
 pub fn Record.write(edit self, tx: Span, take value: Text?) {
   proved require @is_free_for(tx, :writing)
   claim @newest() == Version { owner: tx, value: old value }
-  claim identical(@readers, old @readers)
-
-  // Its ancestors keep their versions, for an abort to bring back.
-  claim every at, version in old @versions {
-    version.owner.id == tx.id or (at < @versions.size - 1 and @versions[at] == version)
-  }
+  claim @differs_only_by(old self, tx)
 
   put_version(edit @versions, Version { owner: tx, value })
 }
