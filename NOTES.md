@@ -3,6 +3,8 @@
 ## Open questions
 SPEC.md leaves these open. Each has the answer that the program gives today.
 
+- **Should an optional child be spared when giving it up doesn't end the deadlock?** It isn't, as cycles are broken one at a time. In `begin a; begin b; write a x 1; write b y 1; begin a/o optional; read a/o y; read a y; read b x`, a/o is aborted and then so is b. So a is saved without a/o, though losing b alone would have done, as it does if the two reads of y are swapped. Breaking the cycles that cost a root first would spare a/o.
+- **Should a waiting commit discard an optional child that holds up a required one?** It doesn't. In `begin a; begin a/o optional; begin a/r; write a/o x 1; write a/r x 2; commit a/r; commit a`, a/o is never ended, so a/r and the commit wait until the script ends, and all of a is lost. Discarding a/o would save a, but would also lose an optional child whose `commit` comes later in the script.
 - **Should the reason for a child's failure stay true until its root commits?** It doesn't, as a failed child gives up its read locks. Say x and y are both `free`, an optional child of root a fails `check x taken`, and one of root b fails `check y taken`. Their replacements can write `y taken` and `x taken`, and both roots are saved, which running the whole of a and the whole of b in either order never gives. A script prevents that by having the parent `read` the key. Passing a failed child's read locks to its parent would prevent it always, but discarded work would then hold others up.
 - **Does a parent wait for an optional child?** No. Its commit discards the optional children that are still open.
 - **Is a commit refused while a required child is open, or does it wait?** It waits.

@@ -67,6 +67,12 @@ test "one wait can close several cycles" {
   ) == "b c"
 }
 
+test "an optional child can be given up in vain, if its root is in the same cycle" {
+  start = "{two_roots}; begin a/o optional"
+  expect victims("{start}; read a/o y; read a y; read b x") == "a/o b"
+  expect victims("{start}; read a y; read a/o y; read b x") == "b"
+}
+
 test "an optional child that can't commit is given up before a root that can't" {
   doomed = "begin b/p; abort b/p; begin a/o optional; begin a/o/q; abort a/o/q"
   expect victims("{two_roots}; {doomed}; read a/o y; read b x") == "a/o"
