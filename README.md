@@ -73,13 +73,13 @@ A deadlock needn't be between two waiters. If a parcel of `east` waits for a loc
 - A step's line and its writes go into the same batch. A batch's writes, in order, turn the committed values before it into those after it.
 - A batch that has writes is only printed after a record of just those writes has been added to the log. No batch is passed over, and none follows a save that failed.
 
-These proofs take the tree and the keys as they're given them, and end where a record is handed to the log. Building the tree and numbering the keys from the script's names, starting a run from the stored values, and wording the output, including "saved", are only tested. So is passing each step's own value to the engine.
+These proofs take the tree and the keys as they're given them, and end where a record is handed to the log. Building the tree and numbering the keys from the script's names, starting a run from the stored values, and wording the output, including "saved", are only tested. So is that each step does what it says: that it passes its own value to the engine and prints the engine's answer, and that an `abort`, a failed step or a lost deadlock really brings an abort.
 
 **Only tested:**
 - Scheduling, waking, sums, replacements, and that no child waits for an ancestor's lock. Random scripts on random stores are compared step by step with a plain model. Others are run one after another through the command, on one store.
 - The one-at-a-time order of rule 4 in NOTES.md. After each step of a random script, all that its transaction has seen is replayed in that order. The reason that a child failed isn't part of the order, and may be out of date when its root commits.
 - That every deadlock is found, none is invented, and the right transaction loses. The model checks each cycle and works out its victim, but accepts any cycle where there are several. It also checks that a root which could still commit only loses one that no commits could have ended, and that a script which ends all that it begins leaves nobody waiting.
-- Replaying the log, checkpoints, that a root reported as saved survives, and that none is saved in part. A simulation tries kills, power cuts and disk failures, during saves, checkpoints and recovery, and two commands at once. Its checkpoints are made small.
+- Replaying the log, checkpoints, that a root reported as saved survives, and that none is saved in part. A simulation tries kills, power cuts and disk failures, during saves, checkpoints and recovery, two commands at once, and a folder that's swapped for a backup during a run. Its checkpoints are made small.
 - That a damaged store is refused, and left as it was. Each file of a small store is removed, and cut and changed at every byte that's in use. NOTES.md has the exceptions.
 
 **Checked at run time:** that only an open transaction takes a step, that a committing transaction's parent is open and its open children lie within it, and that descendants give up their versions before their ancestors do.
