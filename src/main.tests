@@ -253,11 +253,42 @@ fn take_unless_taken(first_steps: [Str]) -> Text {
   run_command("show db").stdout
 }
 
-test "what a failed check saw may change, unless its parent has read the key too" with scenarios {
+test "what a failed check saw stays true, whether or not its parent has read it" with scenarios {
   with_tool(() => {
-    expect take_unless_taken([]) == "x taken\ny taken\n"
+    expect take_unless_taken([]) == "x free\ny taken\n"
     expect take_unless_taken(["read a x", "read b y"]) == "x free\ny taken\n"
   })
+}
+
+test "two roots can't each take what the other's check ruled out" with scenarios {
+  with_tool(() => expect_transcript("""
+    1: begin a -> ok
+    2: begin b -> ok
+    3: begin a/o optional -> ok
+    4: begin b/o optional -> ok
+    5: check a/o x taken -> failed: a check of x found no value
+    6: check b/o y taken -> failed: a check of y found no value
+    7: begin a/r replaces a/o -> ok
+    8: begin b/r replaces b/o -> ok
+    9: write a/r y taken -> waits for b
+    10: write b/r x taken -> waits for a
+    deadlock: b/r wants x from a; a/r wants y from b
+    b failed: it lost a deadlock
+    9: write a/r y taken -> ok
+    10: write b/r x taken -> skipped
+    11: commit a/r -> passed to a
+    12: commit b/r -> skipped
+    13: commit a -> saved
+    14: commit b -> skipped
+
+    Outcome
+      a: committed
+        o (optional): failed, as a check of x found no value
+        r (replaces o): committed
+      b: failed, as it lost a deadlock
+        o (optional): failed, as a check of y found no value
+        r (replaces o): discarded with its parent
+    """))
 }
 
 test "two commands at once act as if one ran after the other" with scenarios {
