@@ -107,7 +107,12 @@ pub fn Model.take_step(edit self, at: Int) -> Expected {
 
   if wanted_lock(line) is some(lock) { @locks.push(lock) }
   result = @act(line)
-  if result is :failed(_) { @abort(line.actor) }
+  if result is :failed(:aborted) {
+    @abort(line.actor)
+  } else if result is :failed(_) {
+    @fail_at_step(line.actor)
+  }
+
   result
 }
 
@@ -166,6 +171,21 @@ fn Model.commit(edit self, name: Str) {
   for edit lock in @locks {
     if lock.holder == name { lock.holder = parent_of(name) }
   }
+}
+
+// The parent goes on in the light of a child's failure, so what the child found outside itself
+// joins the parent's history, where `is_serial` holds it to be true.
+fn Model.fail_at_step(edit self, name: Str) {
+  parent = parent_of(name)
+  if parent != "" {
+    var written = Set<Text>()
+    for action in copy @histories[name] {
+      if action.is_write { written.add(action.key) }
+      if not written.has(action.key) { @histories[parent].push(action) }
+    }
+  }
+
+  @abort(name)
 }
 
 pub fn Model.abort(edit self, name: Str) {

@@ -128,6 +128,7 @@ fn check_deadlock(plain: Model, script: Script, cycle: [Link], victim: Str) -> L
 }
 
 // Rule 4 holds of all that a transaction has seen, even if it goes on to fail or has just failed.
+// That includes what made its children fail, so a root is only saved while those causes hold.
 fn check_view(plain: Model, line: Line, outcome: Outcome) {
   if outcome is :skipped | :waits(_) { return }
   has_passed_up = line.verb is :commit and outcome is not :failed(_)
