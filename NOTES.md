@@ -5,7 +5,6 @@ SPEC.md leaves these open. Each has the answer that the program gives today.
 
 - **Should an optional child be spared when giving it up doesn't end the deadlock?** It isn't, as cycles are broken one at a time. In `begin a; begin b; write a x 1; write b y 1; begin a/o optional; read a/o y; read a y; read b x`, a/o is aborted and then so is b. So a is saved without a/o, though losing b alone would have done, as it does if the two reads of y are swapped. Breaking the cycles that cost a root first would spare a/o.
 - **Should a waiting commit discard an optional child that holds up a required one?** It doesn't. In `begin a; begin a/o optional; begin a/r; write a/o x 1; write a/r x 2; commit a/r; commit a`, a/o is never ended, so a/r and the commit wait until the script ends, and all of a is lost. Discarding a/o would save a, but would also lose an optional child whose `commit` comes later in the script.
-- **Should the reason for a child's failure stay true until its root commits?** It doesn't, as a failed child gives up its read locks. Say x and y are both `free`, an optional child of root a fails `check x taken`, and one of root b fails `check y taken`. Their replacements can write `y taken` and `x taken`, and both roots are saved, which running the whole of a and the whole of b in either order never gives. A script prevents that by having the parent `read` the key. Passing a failed child's read locks to its parent would prevent it always, but discarded work would then hold others up.
 - **Does a parent wait for an optional child?** No. Its commit discards the optional children that are still open.
 - **Is a commit refused while a required child is open, or does it wait?** It waits.
 - **What becomes of a parent whose required child has failed?** It stays open and can go on working, but its commit aborts it. Only an optional child can be replaced.
@@ -17,9 +16,10 @@ SPEC.md leaves these open. Each has the answer that the program gives today.
 1. A child's writes reach its siblings only after it commits to their parent, and reach outsiders only when the root commits.
 2. Aborting a transaction removes all its descendants' work, and nobody else's.
 3. A parent can't commit while a required child is open or failed.
-4. What commits is what would have happened had the committed transactions run one at a time, in the order that they committed, with the failed ones left out. A parent's own steps keep their places among its children's commits. At each of its steps, even a transaction that fails has only seen what it would have seen running alone, after the work that its ancestors and the store had by then. A failure has no place in that order, so its cause may no longer hold when a replacement runs or the root commits. No child waits for its own ancestor's lock.
+4. What commits is what would have happened had the committed transactions run one at a time, in the order that they committed, with the failed ones left out. A parent's own steps keep their places among its children's commits. At each of its steps, even a transaction that fails has only seen what it would have seen running alone, after the work that its ancestors and the store had by then. No child waits for its own ancestor's lock.
 5. Nobody is left waiting in a deadlock, and nobody is aborted for one that isn't there. There's a deadlock when the waits can't all end unless some open transaction's work is lost, by an abort or by being discarded. A root that could still commit only loses one that no commits could have ended.
 6. A root that was reported as committed survives a crash or a power cut. No root is ever saved in part, and nothing else is saved.
+7. No root is saved on the strength of a failed `check` or `add` whose cause another root has since changed.
 
 ## Other rules
 - A name is used once in a script, and no step of a transaction may come after its own `commit` or `abort`. Its children's steps may.

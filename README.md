@@ -53,11 +53,13 @@ A script has a step on each line, and a line that starts with `#` is a comment. 
 | `check NAME KEY VALUE` | Reads the key, and fails the transaction unless it has that value. |
 | `write NAME KEY VALUE` | Sets the value, under a write lock. |
 | `delete NAME KEY` | Removes the value, under a write lock. |
-| `add NAME KEY AMOUNT` | Adds to a whole number, under a write lock. No value counts as 0. |
+| `add NAME KEY AMOUNT` | Adds to a whole number, under a read lock and a write lock. No value counts as 0. |
 | `commit NAME` | Waits for the required children, and fails if one of them did. It discards optional children that are still open. |
 | `abort NAME` | Fails the transaction, and removes its work and all its descendants'. |
 
 A step waits for a lock unless every conflicting holder is its own transaction or an ancestor. That transaction's later steps queue behind it, including the `begin` of a child, but not an `abort`. Of the steps that can run, the earliest in the script goes first, so a run can be repeated exactly. Whatever is still open at the end is aborted.
+
+When a child fails at its own `check`, `add` or `commit`, its read locks pass to its parent, so that what it found stays true while the parent acts on it. They include the lock of the step that failed, and those that it had from its own children. Its writes and write locks go, as does all that its open descendants hold. A child that's aborted by the script, loses a deadlock or is discarded passes on nothing.
 
 A deadlock needn't be between two waiters. If a parcel of `east` waits for a lock that `west` holds, and a parcel of `west` for one that `east` holds, neither root can finish. The engine prints the cycle as it forms, and gives up an optional child rather than a root where the cycle has one. It doesn't look ahead in the script, so a cycle counts even if a later `abort`, or a commit that discards an optional child, would have ended it.
 
@@ -68,16 +70,17 @@ A deadlock needn't be between two waiters. If a parcel of `east` waits for a loc
 - A read only returns a version that's committed, its own or an ancestor's, and takes the read lock. A write only happens when every other holder of the key is an ancestor, and becomes the key's newest version. It changes nobody else's version or read lock.
 - A commit gives the parent all of the transaction's versions and read locks, and none of an open child's. The parent's own version of a key only goes if the child's takes its place, and everyone else's are left as they were.
 - An abort removes every version and read lock of the transaction and its descendants, and leaves all others as they were.
+- An abort that keeps a child's reads gives the parent just that child's read locks. It removes every version and every other lock of the child and its descendants, and leaves all others as they were.
 - Only open transactions hold locks, apart from the store itself.
 - Committed values only change at a root's commit. That step's outcome carries just that root's writes, and they're the new values.
 - A step's line and its writes go into the same batch. A batch's writes, in order, turn the committed values before it into those after it.
 - A batch that has writes is only printed after a record of just those writes has been added to the log. No batch is passed over, and none follows a save that failed.
 
-These proofs take the tree and the keys as they're given them, and end where a record is handed to the log. Building the tree and numbering the keys from the script's names, starting a run from the stored values, and wording the output, including "saved", are only tested. So is that each step does what it says: that it passes its own value to the engine and prints the engine's answer, and that an `abort`, a failed step or a lost deadlock really brings an abort.
+These proofs take the tree and the keys as they're given them, and end where a record is handed to the log. Building the tree and numbering the keys from the script's names, starting a run from the stored values, and wording the output, including "saved", are only tested. So is that each step does what it says: that it passes its own value to the engine and prints the engine's answer, and that an `abort`, a failed step or a lost deadlock really brings an abort, and of the right kind.
 
 **Only tested:**
 - Scheduling, waking, sums, replacements, and that no child waits for an ancestor's lock. Random scripts on random stores are compared step by step with a plain model. Others are run one after another through the command, on one store.
-- The one-at-a-time order of rule 4 in NOTES.md. After each step of a random script, all that its transaction has seen is replayed in that order. The reason that a child failed isn't part of the order, and may be out of date when its root commits.
+- The one-at-a-time order of rule 4 in NOTES.md. After each step of a random script, all that its transaction has seen is replayed in that order. So is what a child had read when it failed at a step, which has to be true still when its root is saved (rule 7).
 - That every deadlock is found, none is invented, and the right transaction loses. The model checks each cycle and works out its victim, but accepts any cycle where there are several. It also checks that a root which could still commit only loses one that no commits could have ended, and that a script which ends all that it begins leaves nobody waiting.
 - Replaying the log, checkpoints, that a root reported as saved survives, and that none is saved in part. A simulation tries kills, power cuts and disk failures, during saves, checkpoints and recovery, two commands at once, and a folder that's swapped for a backup during a run. Its checkpoints are made small.
 - That a damaged store is refused, and left as it was. Each file of a small store is removed, and cut and changed at every byte that's in use. NOTES.md has the exceptions.

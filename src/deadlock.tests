@@ -56,6 +56,16 @@ test "taking a lock can close a cycle, with no new wait" {
   expect victims(waits) == "" and victims("{waits}; read a/p z") == "b"
 }
 
+test "so can a check that fails, as its lock goes to the parent" {
+  waits = "{two_roots}; begin c; read c z; write b z 1; begin a/p optional; read a y"
+  expect victims("{waits}; check a/p z 1") == "b"
+}
+
+test "a child that loses a deadlock leaves its parent no read lock" {
+  locks = "begin a; begin b; begin a/o optional; read a/o x; write b y 1"
+  expect victims("{locks}; read a/o y; write b x 1; read a y") == "a/o"
+}
+
 test "a reader can be in a cycle, though the key's first waiter had no need to wait for it" {
   locks = "begin a; begin a/p optional; begin a/q; begin b; write a x 1; read a/p x; write a/q y 1"
   expect victims("{locks}; read b x; write a/q x 2; read a/p y") == "a/p"

@@ -237,6 +237,7 @@ pub fn Engine.abort(edit self, tx: Id) -> Ending {
   // Their versions and read locks are all gone, and everyone else's are as they were.
   claim removes_only(old @records, @records, tx, (old @family).span(tx).end)
   claim result.published.is_empty() and result.names_each_change(old @records, @records)
+  claim every key in (old @held)[tx] { result.freed.has(key) }
   claim every member in tx..(old @family).span(tx).end { @held[member].is_empty() }
   claim @keeps_committed(old self)
   claim @has_no_new_locks(old self) and @family.has_tree_of(old @family)
@@ -251,6 +252,49 @@ pub fn Engine.abort(edit self, tx: Id) -> Ending {
 
   @family.abort(tx)
   ending
+}
+
+// Aborts a child, but leaves its read locks with its parent, so that what it found stays true.
+pub fn Engine.abort_keeping_reads(edit self, tx: Id) -> Ending {
+  // The parent gets none of its versions, and nothing of any open descendant's.
+  claim @records.size == old @records.size and every key, record in @records {
+    family = old @family
+    record.has_only_passed_reads((old @records)[key], family.span(tx), family.parent_span(tx))
+  }
+
+  claim result.published.is_empty() and result.names_each_change(old @records, @records)
+  claim @keeps_committed(old self)
+
+  @pass_read_locks(tx)
+  @abort(tx)
+}
+
+fn Engine.pass_read_locks(edit self, tx: Id) {
+  require not @family.is_root(tx), @family.is_open(@family.parent(tx))
+  claim @records.size == old @records.size and every key, record in @records {
+    record.has_moved_reader((old @records)[key], @family.span(tx), @family.parent_span(tx))
+  }
+
+  claim every key, record in @records {
+    @held[tx].has(key) or identical(record, (old @records)[key])
+  }
+
+  parent = @family.parent(tx)
+  keys = copy @held[tx]
+  for key in keys {
+    invariant @records.size == old @records.size and every other, record in @records {
+      before = (old @records)[other]
+      if keys.has(other) and not _rest.has(other) {
+        record.has_moved_reader(before, @family.span(tx), @family.span(parent))
+      } else {
+        identical(record, before)
+      }
+    }
+
+    if @records[key].pass_read_lock(@family.span(tx), @family.span(parent)) {
+      @held[parent].add(key)
+    }
+  }
 }
 
 fn Engine.release(edit self, tx: Id) {

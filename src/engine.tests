@@ -65,3 +65,14 @@ test "a commit drops an optional child that's still open" {
   expect ending.dropped == [toys] and ending.published == [Write { key: duty, value: "10" }]
   expect engine.read(outsider, duty) == "10" and engine.read(outsider, status) is none
 }
+
+test "a child can fail and leave its parent its read locks, but not its open child's" {
+  var engine = consignment()
+  _ = engine.read(books, duty)
+  engine.write(books, duty, "20")
+  _ = engine.read(scan, status)
+  _ = engine.abort_keeping_reads(books)
+  expect engine.blockers(outsider, Request { key: duty, mode: :writing }).map(tx => tx.id) == [ship]
+  expect engine.read(outsider, duty) == "0"
+  expect engine.allows(outsider, Request { key: status, mode: :writing })
+}

@@ -291,6 +291,99 @@ test "two roots can't each take what the other's check ruled out" with scenarios
     """))
 }
 
+test "a failed commit passes on its own and its children's read locks, and no write lock"
+    with scenarios {
+  with_tool(() => expect_transcript("""
+    1: begin a -> ok
+    2: begin b -> ok
+    3: begin c -> ok
+    4: begin a/o optional -> ok
+    5: add a/o duty 5 -> "5"
+    6: write a/o note held -> ok
+    7: begin a/o/c -> ok
+    8: check a/o/c hold yes -> failed: a check of hold found no value
+    9: commit a/o -> failed: its required child a/o/c failed
+    10: write b hold yes -> waits for a
+    11: write c note seen -> ok
+    12: read c duty -> no value
+    13: add c duty 1 -> waits for a
+    14: begin a/r replaces a/o -> ok
+    15: write a/r hold no -> ok
+    16: commit a/r -> passed to a
+    17: commit a -> saved
+    10: write b hold yes -> ok
+    13: add c duty 1 -> "1"
+    18: commit b -> saved
+    19: commit c -> saved
+
+    Outcome
+      a: committed
+        o (optional): failed, as its required child a/o/c failed
+          c: failed, as a check of hold found no value
+        r (replaces o): committed
+      b: committed
+      c: committed
+    """))
+}
+
+test "a failed check's lock can close a cycle" with scenarios {
+  with_tool(() => expect_transcript("""
+    1: begin a -> ok
+    2: begin b -> ok
+    3: begin c -> ok
+    4: begin a/w -> ok
+    5: begin a/o optional -> ok
+    6: read c x -> no value
+    7: write b y 1 -> ok
+    8: write b x 1 -> waits for c
+    9: read a/w y -> waits for b
+    10: check a/o x 1 -> failed: a check of x found no value
+    deadlock: a/w wants y from b; b wants x from a
+    b failed: it lost a deadlock
+    8: write b x 1 -> skipped
+    9: read a/w y -> no value
+    11: commit a/w -> passed to a
+    12: commit a -> saved
+    13: commit b -> skipped
+    14: commit c -> saved
+
+    Outcome
+      a: committed
+        w: committed
+        o (optional): failed, as a check of x found no value
+      b: failed, as it lost a deadlock
+      c: committed
+    """))
+}
+
+test "a failed add passes on a read lock, and an abort passes on nothing" with scenarios {
+  with_tool(() => expect_transcript("""
+    1: begin s -> ok
+    2: write s quota closed -> ok
+    3: commit s -> saved
+    4: begin a -> ok
+    5: begin b -> ok
+    6: begin a/o optional -> ok
+    7: begin a/p optional -> ok
+    8: read a/o x -> no value
+    9: abort a/o -> ok
+    10: add a/p quota -1 -> failed: quota isn't a 64-bit whole number
+    11: write b x 1 -> ok
+    12: read b quota -> "closed"
+    13: write b quota 9 -> waits for a
+    15: commit a -> saved
+    13: write b quota 9 -> ok
+    14: commit b -> saved
+
+    Outcome
+      s: committed
+      a: committed
+        o (optional): failed, as the script aborted it
+        p (optional): failed, as quota isn't a 64-bit whole number
+      b: committed
+    """))
+}
+
 test "two commands at once act as if one ran after the other" with scenarios {
   commands = ["run db one.txt", "show db"]
   (first, second) = (commands[each(0..2)], commands[each(0..2)])

@@ -106,6 +106,10 @@ pub fn Model.take_step(edit self, at: Int) -> Expected {
   if not @is_open(line.actor) { return :skipped }
 
   if wanted_lock(line) is some(lock) { @locks.push(lock) }
+  if line.verb is :add(key, _) {
+    @locks.push(Lock { holder: line.actor, key, is_write: false })
+  }
+
   result = @act(line)
   if result is :failed(:aborted) {
     @abort(line.actor)
@@ -174,7 +178,7 @@ fn Model.commit(edit self, name: Str) {
 }
 
 // The parent goes on in the light of a child's failure, so what the child found outside itself
-// joins the parent's history, where `is_serial` holds it to be true.
+// joins the parent's history, where `is_serial` holds it to be true. Its read locks pass up too.
 fn Model.fail_at_step(edit self, name: Str) {
   parent = parent_of(name)
   if parent != "" {
@@ -182,6 +186,10 @@ fn Model.fail_at_step(edit self, name: Str) {
     for action in copy @histories[name] {
       if action.is_write { written.add(action.key) }
       if not written.has(action.key) { @histories[parent].push(action) }
+    }
+
+    for edit lock in @locks {
+      if lock.holder == name and not lock.is_write { lock.holder = parent }
     }
   }
 
@@ -222,7 +230,11 @@ pub fn Model.is_deadlocked(self) -> Bool {
 pub fn Model.is_stuck(self, name: Str) -> Bool {
   var future = copy self
   while future.states.keys().first_where(other => future.is_free_to_end(other)) is some(next) {
-    if future.has_required_child(next, :failed) { future.abort(next) } else { future.commit(next) }
+    if future.has_required_child(next, :failed) {
+      future.fail_at_step(next)
+    } else {
+      future.commit(next)
+    }
   }
 
   future.is_open(name)

@@ -168,6 +168,24 @@ pub spec fn Record.has_none_below(self, tx: Span) -> Bool {
     and every reader in @readers { reader == tx or not is_in_family(reader, tx) }
 }
 
+// It's `before` with the child's read lock, if it had one, given to the parent.
+pub spec fn Record.has_moved_reader(self, before: Record, child: Span, parent: Span) -> Bool {
+  @versions == before.versions and every reader: Span {
+    is_kept = before.readers.has(reader) and reader != child
+    @readers.has(reader) == (is_kept or (reader == parent and before.readers.has(child)))
+  }
+}
+
+// Gives a child's read lock to its parent, and returns whether it had one.
+pub fn Record.pass_read_lock(edit self, child: Span, parent: Span) -> Bool {
+  require parent.id < child.id, parent.contains(child)
+  claim result == (old @readers).has(child) and @has_moved_reader(old self, child, parent)
+
+  if not @readers.swap_remove(child) { return false }
+  @readers.add(parent)
+  true
+}
+
 // Gives a committing child's version and locks to its parent, and returns whether it had a version.
 pub fn Record.pass_up(edit self, child: Span, parent: Span) -> Bool {
   require parent.id < child.id, parent.contains(child)
@@ -187,7 +205,7 @@ pub fn Record.pass_up(edit self, child: Span, parent: Span) -> Bool {
   claim if parent.id != world { @versions[0] == (old @versions)[0] }
   claim @is_passed_up(old self, child, parent)
 
-  if @readers.swap_remove(child) { @readers.add(parent) }
+  _ = @pass_read_lock(child, parent)
   if @newest().owner != child { return false }
 
   version = @versions.pop() else panic("the child has a version")
@@ -218,6 +236,12 @@ spec fn Record.lacks_versions(self, before: Record, first: Int, end: Int) -> Boo
       at < @versions.size and @versions[at] == version
     }
   }
+}
+
+// It's `before` with the child's read lock given to the parent, and with every other lock and
+// version of the child and its descendants removed.
+pub spec fn Record.has_only_passed_reads(self, before: Record, child: Span, parent: Span) -> Bool {
+  @lacks_versions(before, child.id, child.end) and @has_passed_readers(before, child, parent)
 }
 
 // Removes an aborted transaction's version and locks. Its descendants' have to be removed first.

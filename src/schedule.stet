@@ -19,6 +19,14 @@ pub type Cause =
   | parent_committed
   | unfinished
 
+// Returns whether a step failed for what its transaction, or a child of that, had found.
+fn Cause.is_finding(self) -> Bool {
+  match self {
+    :check_failed(_, _) | :not_a_number(_) | :overflow(_) | :child_failed(_) => true
+    :aborted | :deadlock | :parent_committed | :unfinished => false
+  }
+}
+
 pub type Obstacle = holder(Id) | required_children(Size) | original(Id)
 
 pub type Outcome =
@@ -163,8 +171,11 @@ fn Run.attempt(edit self, at: StepId) {
   request = step.request() else return
   @offer_lock(request.key)
   @hints.note_grant(@engine, step.tx, request)
-  while @engine.family.is_open(step.tx)
-      and deadlock.after_grant(@engine, @waits, edit @hints, step.tx, request.key) is some(cycle) {
+
+  // A step that failed has left its lock with the parent, where it can close a cycle too.
+  holder = if outcome is :failed(_) { @engine.family.parent(step.tx) } else { step.tx }
+  while @engine.family.is_open(holder)
+      and deadlock.after_grant(@engine, @waits, edit @hints, holder, request.key) is some(cycle) {
     @break_deadlock(cycle)
   }
 }
@@ -311,7 +322,8 @@ fn Run.stop(edit self, tx: Id, cause: Cause) {
 fn Run.fail_transaction(edit self, tx: Id, take cause: Cause) {
   claim @is_quiet_since(old self) and @events.size >= old @events.size
 
-  ending = @engine.abort(tx)
+  keeps_reads = cause.is_finding() and not @engine.family.is_root(tx)
+  ending = if keeps_reads { @engine.abort_keeping_reads(tx) } else { @engine.abort(tx) }
   @note_failure(tx, cause)
   @follow_up(tx, ending)
 }
