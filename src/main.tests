@@ -150,6 +150,59 @@ test "a replacement waits for its original, and begins only if that fails" with 
     """))
 }
 
+test "an optional child that's never ended doesn't sink its root" with scenarios {
+  with_tool(() => expect_transcript("""
+    1: begin a -> ok
+    2: begin a/o optional -> ok
+    3: begin a/r -> ok
+    4: write a/o x 1 -> ok
+    5: write a/r x 2 -> waits for a/o
+    7: commit a -> waits for 1 required child
+    8: begin b -> ok
+    9: read b x -> waits for a/o
+    a/o failed: it was still open when the script ended
+    5: write a/r x 2 -> ok
+    6: commit a/r -> passed to a
+    7: commit a -> saved
+    9: read b x -> "2"
+    10: commit b -> saved
+
+    Outcome
+      a: committed
+        o (optional): failed, as it was still open when the script ended
+        r: committed
+      b: committed
+    """))
+}
+
+test "nor does one that a replacement is waiting for" with scenarios {
+  with_tool(() => expect_transcript("""
+    1: begin a -> ok
+    2: begin a/xray optional -> ok
+    3: begin a/xray/scan -> ok
+    4: add a/xray fee 5 -> "5"
+    5: commit a/xray -> waits for 1 required child
+    6: begin a/dog optional replaces a/xray -> waits for a/xray
+    a/xray failed: it was still open when the script ended
+    5: commit a/xray -> skipped
+    6: begin a/dog optional replaces a/xray -> ok
+    7: add a/dog fee 7 -> "7"
+    8: begin a/hand replaces a/dog -> waits for a/dog
+    a/dog failed: it was still open when the script ended
+    8: begin a/hand replaces a/dog -> ok
+    9: add a/hand fee 20 -> "20"
+    10: commit a/hand -> passed to a
+    11: commit a -> saved
+
+    Outcome
+      a: committed
+        xray (optional): failed, as it was still open when the script ended
+          scan: discarded with its parent
+        dog (optional, replaces xray): failed, as it was still open when the script ended
+        hand (replaces dog): committed
+    """))
+}
+
 test "a replacement is required unless it says otherwise" with scenarios {
   with_tool(() => {
     printed = run_lines([

@@ -49,17 +49,6 @@ test "a step that's still waiting when the script ends never runs" {
     == [(4, :waits(:holder(1))), (4, :skipped), (5, :skipped)]
 }
 
-test "an optional child that's never ended can keep a required one, and so their root, waiting" {
-  start = "begin a\nbegin a/o optional\nbegin a/r\nwrite a/o x 1\n"
-  expect outcomes("{start}write a/r x 2\ncommit a/r\ncommit a")[4..] == [
-    (5, :waits(:holder(2))),
-    (7, :waits(:required_children(1))),
-    (5, :skipped),
-    (6, :skipped),
-    (7, :skipped),
-  ]
-}
-
 fn as_expected(outcome: Outcome) -> Expected {
   match outcome {
     :done => :done
