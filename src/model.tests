@@ -1,6 +1,6 @@
 // A slow model of the rules in SPEC.md and README.md. It uses names and plain lists, and nothing of
 // the engine's. The database is the transaction with the empty name.
-import ./random_scripts { Line }
+import ./random_scripts { Line, Verb }
 
 pub type Reason = aborted | check_failed(found: Text?) | not_a_number | overflow | child_failed
 pub type Expected = done | published | value(Text?) | waits | failed(Reason) | not_needed | skipped
@@ -261,6 +261,21 @@ pub fn Model.is_hopeless(self, name: Str) -> Bool {
 // Returns the nearest optional transaction at or above `name`, or else its root.
 fn Model.falls_with(self, name: Str) -> Text {
   if @required.has(name) { @falls_with(parent_of(name)) } else { name }
+}
+
+fn Model.has_step(self, name: Str, verb: Verb) -> Bool { @lines.has(Line { actor: name, verb }) }
+fn Model.is_ended(self, name: Str) -> Bool { @has_step(name, :commit) or @has_step(name, :abort) }
+
+// Returns whether the script ends every transaction but optional ones and their descendants.
+pub fn Model.ends_all_but_optional(self) -> Bool {
+  var optional = List<Text>()
+  for line in @lines {
+    :begin(child, is_optional, _) = line.verb else continue
+    if is_optional { optional.push(child) }
+    if not (@is_ended(child) or optional.any(head => is_within(child, head))) { return false }
+  }
+
+  true
 }
 
 // Returns who may lose a deadlock among these waiters and holders, in the order that the script

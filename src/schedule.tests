@@ -163,6 +163,10 @@ fn check_against_model(seed: Int) -> List<Sight> {
 
   expect plain.finished.size == lines.size and plain.is_serial("")
 
+  if plain.ends_all_but_optional() {
+    expect not run.causes.any((tx, cause) => cause is :unfinished and run.engine.family.is_root(tx))
+  }
+
   // Whatever a deadlock is taken to be, a script that ends all that it begins leaves nobody
   // waiting.
   if lines.count(line => line.verb is :commit | :abort) == script.transactions.size - 1 {
