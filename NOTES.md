@@ -4,7 +4,6 @@
 SPEC.md leaves these open. Each has the answer that the program gives today.
 
 - **Should an optional child be spared when giving it up doesn't end the deadlock?** It isn't, as cycles are broken one at a time. In `begin a; begin b; write a x 1; write b y 1; begin a/o optional; read a/o y; read a y; read b x`, a/o is aborted and then so is b. So a is saved without a/o, though losing b alone would have done, as it does if the two reads of y are swapped. Breaking the cycles that cost a root first would spare a/o.
-- **Should a waiting commit discard an optional child that holds up a required one?** It doesn't. In `begin a; begin a/o optional; begin a/r; write a/o x 1; write a/r x 2; commit a/r; commit a`, a/o is never ended, so a/r and the commit wait until the script ends, and all of a is lost. Discarding a/o would save a, but would also lose an optional child whose `commit` comes later in the script.
 - **Does a parent wait for an optional child?** No. Its commit discards the optional children that are still open.
 - **Is a commit refused while a required child is open, or does it wait?** It waits.
 - **What becomes of a parent whose required child has failed?** It stays open and can go on working, but its commit aborts it. Only an optional child can be replaced.
@@ -20,6 +19,8 @@ SPEC.md leaves these open. Each has the answer that the program gives today.
 5. Nobody is left waiting in a deadlock, and nobody is aborted for one that isn't there. There's a deadlock when the waits can't all end unless some open transaction's work is lost, by an abort or by being discarded. A root that could still commit only loses one that no commits could have ended.
 6. A root that was reported as committed survives a crash or a power cut. No root is ever saved in part, and nothing else is saved.
 7. No root is saved on the strength of a failed `check` or `add` whose cause another root has since changed.
+8. If a script ends every transaction but optional ones and their descendants, no root is left open at its end.
+9. Nothing that a failed child wrote is ever read afterwards or saved, and a root with no `commit` is never saved.
 
 ## Other rules
 - A name is used once in a script, and no step of a transaction may come after its own `commit` or `abort`. Its children's steps may.
@@ -28,7 +29,7 @@ SPEC.md leaves these open. Each has the answer that the program gives today.
 - Only an optional child of the same parent can be replaced. Several siblings may replace the same one, and a replacement that's optional can be replaced in turn.
 - A reader doesn't queue behind a writer who is waiting.
 - A deadlock's victim is the nearest optional transaction at or above a waiter or holder in the cycle, or else its root. It isn't tried again. Cycles are broken one at a time, so one wait can cost several victims.
-- When the script ends, all open roots are aborted together, so no waiting step runs because of it.
+- The roots that are left open at the end are aborted together, so no waiting step runs because of that.
 - Commits are saved in batches, each before its lines are printed. After a crash, a failed save or lost output, the store has the run's first few root commits: all that were printed, and perhaps more.
 - Commands on one store take turns. A `run` waits for any other command, and a `show` waits for a `run`.
 - If the store's folder is moved or replaced during a run, the run saves nothing to the folder that took its place, and fails at its next save or soon after.

@@ -57,7 +57,9 @@ A script has a step on each line, and a line that starts with `#` is a comment. 
 | `commit NAME` | Waits for the required children, and fails if one of them did. It discards optional children that are still open. |
 | `abort NAME` | Fails the transaction, and removes its work and all its descendants'. |
 
-A step waits for a lock unless every conflicting holder is its own transaction or an ancestor. That transaction's later steps queue behind it, including the `begin` of a child, but not an `abort`. Of the steps that can run, the earliest in the script goes first, so a run can be repeated exactly. Whatever is still open at the end is aborted.
+A step waits for a lock unless every conflicting holder is its own transaction or an ancestor. That transaction's later steps queue behind it, including the `begin` of a child, but not an `abort`. Of the steps that can run, the earliest in the script goes first, so a run can be repeated exactly.
+
+When no step can run, the engine looks for open transactions that have no `commit` or `abort` in the script, and whose root has a `commit`. The nearest optional transaction at or above such a one can never commit. Of those, the one that begins earliest in the script fails, and passes on no lock. The run then goes on, so waiters wake and a replacement begins. Once there's none left, whatever is still open is aborted.
 
 When a child fails at its own `check`, `add` or `commit`, its read locks pass to its parent, so that what it found stays true while the parent acts on it. They include the lock of the step that failed, and those that it had from its own children. Its writes and write locks go, as does all that its open descendants hold. A child that's aborted by the script, loses a deadlock or is discarded passes on nothing.
 
@@ -81,6 +83,7 @@ These proofs take the tree and the keys as they're given them, and end where a r
 **Only tested:**
 - Scheduling, waking, sums, replacements, and that no child waits for an ancestor's lock. Random scripts on random stores are compared step by step with a plain model. Others are run one after another through the command, on one store.
 - The one-at-a-time order of rule 4 in NOTES.md. After each step of a random script, all that its transaction has seen is replayed in that order. So is what a child had read when it failed at a step, which has to be true still when its root is saved (rule 7).
+- That the right optional transaction is given up when no step can run, and that no root is left open if only optional work is never ended.
 - That every deadlock is found, none is invented, and the right transaction loses. The model checks each cycle and works out its victim, but accepts any cycle where there are several. It also checks that a root which could still commit only loses one that no commits could have ended, and that a script which ends all that it begins leaves nobody waiting.
 - Replaying the log, checkpoints, that a root reported as saved survives, and that none is saved in part. A simulation tries kills, power cuts and disk failures, during saves, checkpoints and recovery, two commands at once, and a folder that's swapped for a backup during a run. Its checkpoints are made small.
 - That a damaged store is refused, and left as it was. Each file of a small store is removed, and cut and changed at every byte that's in use. NOTES.md has the exceptions.

@@ -111,6 +111,12 @@ pub fn Family.lineage(self, id: Id) -> List<Id> {
   line
 }
 
+pub fn Family.root(self, id: Id) -> Id {
+  var at = id
+  while not @is_root(at) { at = @parent(at) }
+  at
+}
+
 // Returns the sibling of `id` that is `other` or one of its ancestors, if there is one.
 pub fn Family.sibling_containing(self, id: Id, other: Span) -> Id? {
   parent = @parent(id)

@@ -203,6 +203,48 @@ test "nor does one that a replacement is waiting for" with scenarios {
     """))
 }
 
+test "optional children are given up one at a time, and only if their root has a commit"
+    with scenarios {
+  with_tool(() => expect_transcript("""
+    1: begin a -> ok
+    2: begin a/o optional -> ok
+    3: write a/o x 1 -> ok
+    4: begin b -> ok
+    5: read b x -> waits for a/o
+    7: begin c -> ok
+    8: begin c/late optional -> ok
+    9: begin c/first optional -> ok
+    10: begin c/second optional -> ok
+    11: begin c/r -> ok
+    12: add c/late y 1 -> "1"
+    13: write c/first z 1 -> ok
+    14: add c/r y 2 -> waits for c/late
+    17: commit c -> waits for 1 required child
+    18: commit c/late -> passed to c
+    14: add c/r y 2 -> "3"
+    15: read c/r z -> waits for c/first
+    c/first failed: it was still open when the script ended
+    15: read c/r z -> no value
+    16: commit c/r -> passed to c
+    17: commit c -> saved
+    c/second failed: it was still open when its parent committed
+    a failed: it was still open when the script ended
+    b failed: it was still open when the script ended
+    5: read b x -> skipped
+    6: commit b -> skipped
+
+    Outcome
+      a: failed, as it was still open when the script ended
+        o (optional): discarded with its parent
+      b: failed, as it was still open when the script ended
+      c: committed
+        late (optional): committed
+        first (optional): failed, as it was still open when the script ended
+        second (optional): failed, as it was still open when its parent committed
+        r: committed
+    """))
+}
+
 test "a replacement is required unless it says otherwise" with scenarios {
   with_tool(() => {
     printed = run_lines([

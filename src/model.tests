@@ -278,6 +278,13 @@ pub fn Model.ends_all_but_optional(self) -> Bool {
   true
 }
 
+// Returns the optional transaction that has to fail if no step can run.
+pub fn Model.first_abandoned(self) -> Text? {
+  unended = @states.keys().filter(name => name != "" and @is_open(name) and not @is_ended(name))
+  awaited = unended.filter(name => @has_step(name.cut('/').0, :commit))
+  @possible_victims(awaited).first_where(name => parent_of(name) != "")
+}
+
 // Returns who may lose a deadlock among these waiters and holders, in the order that the script
 // begins them.
 pub fn Model.possible_victims(self, parties: [Text]) -> List<Text> {

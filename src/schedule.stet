@@ -1,5 +1,6 @@
 // Takes a script's steps through the engine. Of the steps that can run, the earliest in the script
-// always runs next. A step that has to wait holds up only its own transaction's later steps.
+// always runs next. A step that has to wait holds up only its own transaction's later steps. When
+// none can run, optional work that the script never ends is given up before any root is.
 import ./deadlock { Link }
 import ./engine { Ending, Engine, KeyId, Request, Write }
 import ./family { Id, world }
@@ -46,8 +47,15 @@ pub type Event =
 data Progress {
   first: StepId? = none,
   abort: StepId? = none,  // An abort doesn't queue behind a step that's waiting.
+  has_commit: Bool = false,
   waiting: StepId? = none,
 }
+
+// The script never ends `tx`, so while that's open, the optional `unit` at or above it can't
+// commit. `line` is where the unit begins.
+data Unended { tx: Id, unit: Id, line: Int }
+
+fn begins_earlier(a: Unended, b: Unended) -> Bool { a.line < b.line }
 
 pub type Run {
   pub readonly script: read Script,
@@ -58,7 +66,8 @@ pub type Run {
   progress: List<Progress>,
   following: List<StepId?>,  // For each step, its transaction's next one.
   is_finished: List<Bool>,
-  ready: Heap<StepId>,  // Steps worth trying, which include the earliest that can run.
+  ready: Heap<StepId>,     // Steps worth trying, which include the earliest that can run.
+  unended: Heap<Unended>,  // Those that have begun, under a root that has a commit.
   events: List<Event>,
 }
 
@@ -67,6 +76,7 @@ pub fn Run.new(script: Script, take values: List<Text?>) -> Run {
   var progress = List.filled(script.transactions.size, Progress {})
   var following = List<StepId?>.filled(script.steps.size, none)
   for at, step in reverse script.steps {
+    if step.action is :commit { progress[step.tx].has_commit = true }
     if step.action is :abort {
       progress[step.tx].abort = at
     } else {
@@ -84,6 +94,7 @@ pub fn Run.new(script: Script, take values: List<Text?>) -> Run {
     following,
     is_finished: List.filled(script.steps.size, false),
     ready: Heap(),
+    unended: Heap(),
     events: [],
   }
 
@@ -131,6 +142,8 @@ pub fn Run.advance(edit self) -> List<Event>? {
 
     if @ready.pop((a, b) => a < b) is some(step) {
       if not @is_finished[step] { @attempt(step) }
+    } else if @unended.pop(begins_earlier) is some(unended) {
+      if @engine.family.is_open(unended.tx) { @stop(unended.unit, :unfinished) }
     } else {
       @abort_open_roots()
       if @events.is_empty() { return none }
@@ -272,6 +285,7 @@ fn Run.perform(edit self, at: StepId) -> Outcome {
       }
 
       @engine.begin(child)
+      @note_if_unended(child)
     }
     :access(key, access) => return @access(step.tx, key, access)
     :abort => return :failed(:aborted)
@@ -287,6 +301,15 @@ fn Run.perform(edit self, at: StepId) -> Outcome {
   }
 
   :done
+}
+
+fn Run.note_if_unended(edit self, tx: Id) {
+  if @progress[tx].has_commit or @progress[tx].abort is not none { return }
+
+  family = @engine.family
+  unit = family.failure_unit(tx)
+  if family.is_root(unit) or not @progress[family.root(unit)].has_commit { return }
+  @unended.push(Unended { tx, unit, line: @script.transactions[unit].line }, begins_earlier)
 }
 
 fn Run.access(edit self, tx: Id, key: KeyId, access: Access) -> Outcome {

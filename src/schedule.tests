@@ -116,6 +116,24 @@ fn check_deadlock(plain: Model, script: Script, cycle: [Link], victim: Str) -> L
   sights
 }
 
+// Once no step can run, one optional transaction fails, or else all the open roots do.
+fn check_standstill(plain: Model, script: Script, events: [Event]) {
+  expect plain.next_step() is none
+
+  var stopped = List<Text>()
+  for event in events {
+    :stopped(tx, :unfinished) = event else panic("nothing else happens at the same time")
+    stopped.push(script.name(tx))
+  }
+
+  if plain.first_abandoned() is some(name) {
+    expect stopped == [name]
+  } else {
+    expect stopped == plain.states.keys()
+      .filter(name => name != "" and not name.has('/') and plain.is_open(name))
+  }
+}
+
 // Rule 4 holds of all that a transaction has seen, even if it goes on to fail or has just failed.
 // That includes what made its children fail, so a root is only saved while those causes hold.
 fn check_view(plain: Model, line: Line, outcome: Outcome) {
@@ -133,7 +151,7 @@ fn check_against_model(seed: Int) -> List<Sight> {
   var saved: List<Text?> = script.keys.map(key => stored.get(key))
   var run = Run.new(script, saved), plain = Model.new(lines, stored)
   while run.advance() is some(events) {
-    if events[0] is :stopped(_, :unfinished) { expect plain.next_step() is none }
+    if events[0] is :stopped(_, :unfinished) { check_standstill(plain, script, events) }
     for position, event in events {
       match event {
         :step(at, outcome) => {
