@@ -264,7 +264,10 @@ fn Model.falls_with(self, name: Str) -> Text {
 }
 
 fn Model.has_step(self, name: Str, verb: Verb) -> Bool { @lines.has(Line { actor: name, verb }) }
-fn Model.is_ended(self, name: Str) -> Bool { @has_step(name, :commit) or @has_step(name, :abort) }
+
+pub fn Model.is_ended(self, name: Str) -> Bool {
+  @has_step(name, :commit) or @has_step(name, :abort)
+}
 
 // Returns whether the script ends every transaction but optional ones and their descendants.
 pub fn Model.ends_all_but_optional(self) -> Bool {

@@ -105,3 +105,50 @@ pub fn generate(edit rng: random.Rng) -> List<Line> {
 
   lines
 }
+
+// Makes a few consignments whose parcels are inspected by optional children. Those often fail, get
+// replaced or are never ended, but all the others are ended.
+pub fn generate_inspections(edit rng: random.Rng) -> List<Line> {
+  var lines = List<Line>(), running = List<Text>(), optional = List<Text>()
+  for n in 0..2 + rng.below(3) {
+    lines.push(Line { actor: "", verb: :begin("c{n}", false, none) })
+    running.push("c{n}")
+  }
+
+  key_count = 2 + rng.below(3)
+  for n in 0..15 + rng.below(45) {
+    at = rng.below(running.size)
+    actor = copy running[at]
+    key = "k{rng.below(key_count)}"
+    roll = rng.below(100)
+    verb: Verb = if roll < 30 or n < 6 {
+      child = "{actor}/t{n}"
+      is_optional = rng.below(4) > 0
+      sibling = optional.last_where(name => name.cut_last('/').0 == actor)
+      replaces: Text? = if rng.below(4) == 0 { sibling.map(name => copy name) } else { none }
+      running.push(child)
+      if is_optional { optional.push(child) }
+      :begin(child, is_optional, replaces)
+    } else if roll < 45 {
+      :read(key)
+    } else if roll < 65 or not actor.has('/') {
+      :write(key, if rng.below(4) == 0 { "word" } else { "0" })
+    } else if roll < 88 {
+      :check(key, "0")
+    } else if roll < 94 {
+      :add(key, number(edit rng))
+    } else {
+      _ = running.remove(at)
+      :commit
+    }
+
+    lines.push(Line { actor, verb })
+  }
+
+  for actor in reverse running {
+    is_inspection = optional.any(name => "{actor}/".starts_with("{name}/"))
+    if not is_inspection or rng.below(2) == 0 { lines.push(Line { actor, verb: :commit }) }
+  }
+
+  lines
+}

@@ -75,8 +75,11 @@ type Sight =
   | optional_lost  // The same, since it was optional.
   | latest_lost    // It was the latest of several.
   | sound_root_lost
-  | avoidable  // Commits that discard optional children would have ended the deadlock.
-  | complete   // The script had a deadlock, and a step to end each transaction.
+  | avoidable        // Commits that discard optional children would have ended the deadlock.
+  | complete         // The script had a deadlock, and a step to end each transaction.
+  | failure_closed   // A step that failed closed a cycle, with the lock that it passed on.
+  | inspection_lost  // An optional transaction was given up when no step could run.
+  | unended_below    // The same, though it has a commit.
 
 // The engine chooses among deadlocks, so the model checks that this is one, and who has to lose it.
 fn check_deadlock(plain: Model, script: Script, cycle: [Link], victim: Str) -> List<Sight> {
@@ -117,7 +120,7 @@ fn check_deadlock(plain: Model, script: Script, cycle: [Link], victim: Str) -> L
 }
 
 // Once no step can run, one optional transaction fails, or else all the open roots do.
-fn check_standstill(plain: Model, script: Script, events: [Event]) {
+fn check_standstill(plain: Model, script: Script, events: [Event]) -> Sight? {
   expect plain.next_step() is none
 
   var stopped = List<Text>()
@@ -128,10 +131,12 @@ fn check_standstill(plain: Model, script: Script, events: [Event]) {
 
   if plain.first_abandoned() is some(name) {
     expect stopped == [name]
-  } else {
-    expect stopped == plain.states.keys()
-      .filter(name => name != "" and not name.has('/') and plain.is_open(name))
+    return if plain.is_ended(name) { :unended_below } else { :inspection_lost }
   }
+
+  roots = plain.states.keys().filter(name => name != "" and parent_of(name) == "")
+  expect stopped == roots.filter(name => plain.is_open(name))
+  none
 }
 
 // Rule 4 holds of all that a transaction has seen, even if it goes on to fail or has just failed.
@@ -143,15 +148,18 @@ fn check_view(plain: Model, line: Line, outcome: Outcome) {
 }
 
 // Runs a random script beside the model, on a random store.
-fn check_against_model(seed: Int) -> List<Sight> {
+fn check_against_model(seed: Int, generate: fn(edit random.Rng) -> List<Line>) -> List<Sight> {
   var rng = random.new(seed), sights = List<Sight>()
-  lines = random_scripts.generate(edit rng)
+  lines = generate(edit rng)
   stored = random_scripts.stored_values(edit rng)
   script = scripts.parse(random_scripts.source(lines))
   var saved: List<Text?> = script.keys.map(key => stored.get(key))
   var run = Run.new(script, saved), plain = Model.new(lines, stored)
   while run.advance() is some(events) {
-    if events[0] is :stopped(_, :unfinished) { check_standstill(plain, script, events) }
+    if events[0] is :stopped(_, :unfinished) {
+      if check_standstill(plain, script, events) is some(sight) { sights.push(sight) }
+    }
+
     for position, event in events {
       match event {
         :step(at, outcome) => {
@@ -169,6 +177,7 @@ fn check_against_model(seed: Int) -> List<Sight> {
         :deadlock(cycle) => {
           :stopped(victim, :deadlock) = events[position + 1] else panic("a deadlock has a victim")
           sights.append(check_deadlock(plain, script, cycle, script.name(victim)))
+          if events[0] is :step(_, :failed(_)) { sights.push(:failure_closed) }
         }
         :stopped(tx, :parent_committed) => expect plain.states[script.name(tx)] is :failed
         :stopped(tx, _) => plain.abort(script.name(tx))
@@ -205,15 +214,31 @@ fn check_against_model(seed: Int) -> List<Sight> {
   sights
 }
 
-test "a random script does what the model does" (seed: u32) { _ = check_against_model(seed) }
+test "a random script does what the model does" (seed: u32) {
+  _ = check_against_model(seed, random_scripts.generate)
+  _ = check_against_model(seed, random_scripts.generate_inspections)
+}
 
 test "so do a thousand fixed scripts, which reach the rare cases" {
   set_time_limit(120s)
   var counts = Map<Sight, Int>()
   for seed in 0..1000 {
-    for sight in check_against_model(seed) { counts.increment(sight) }
+    for sight in check_against_model(seed, random_scripts.generate) { counts.increment(sight) }
   }
 
   expect counts[:deadlock] > 300
-  expect Sight.all.all(sight => counts[sight] >= 20)
+  expect Sight.all.all(sight => inspection_sights.has(sight) or counts[sight] >= 20)
+}
+
+const inspection_sights: List<Sight> = [:failure_closed, :inspection_lost, :unended_below]
+
+test "and so do a thousand that are full of inspections" {
+  set_time_limit(120s)
+  var counts = Map<Sight, Int>()
+  for seed in 0..1000 {
+    sights = check_against_model(seed, random_scripts.generate_inspections)
+    for sight in sights { counts.increment(sight) }
+  }
+
+  expect inspection_sights.all(sight => counts[sight] >= 20)
 }
