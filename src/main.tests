@@ -284,6 +284,19 @@ test "a script that can't be read exits with 2, and none of it runs" with scenar
   })
 }
 
+test "a carriage return inside a line is a mistake, and none of the script runs" with scenarios {
+  (source, line) = each(
+    ("begin a\r\n# duty\rwrite a x 1\r\ncommit a\r\n", 2),
+    ("# duty\rbegin a\rwrite a x 1\rcommit a\r", 1),
+    ("begin a\nwrite a x 1\rwrite a y 2\ncommit a\n", 2),
+  )
+  with_tool(() => {
+    stderr = "clearance: line {line}: there's a carriage return inside the line\n"
+    expect run_command("run db -", input: source) == CommandResult { exit_code: 2, stderr }
+    expect run_command("show db").exit_code == 1
+  })
+}
+
 test "lost output exits with 3" with scenarios {
   with_tool(() => {
     process = start_command("run db one.txt")
