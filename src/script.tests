@@ -72,3 +72,47 @@ expect parse(concat(["begin a\nwrite a k ", [u8(0xff)]])) fails Mistake {
   line: 2,
   problem: :not_utf8,
 }
+
+// A line, and what comes between it and the next.
+type Content = write | comment | empty
+
+table Break | text: Str {
+  lf        | "\n"
+  crlf      | "\r\n"
+  cr        | "\r"
+  padded_cr | " \r\t"
+}
+
+test "every step is read whole, or the script is refused at the first line that would hide one" (
+  pieces: List<(Content, Break)>,
+) {
+  var source = "begin a\n", steps: List<Text> = ["begin a"]
+  var line = 2, is_line_used = false, first_shared_line: Int? = none
+  for n, (content, after) in pieces {
+    text = match content {
+      :write => "write a k {n}"
+      :comment => "# note {n}"
+      :empty => ""
+    }
+
+    source.add("{text}{after.text}")
+    if content is :write { steps.push(text) }
+    if content is not :empty {
+      if is_line_used and first_shared_line is none { first_shared_line = line }
+      is_line_used = true
+    }
+
+    if after is :lf | :crlf {
+      line += 1
+      is_line_used = false
+    }
+  }
+
+  script = parse(source) catch mistake {
+    expect mistake.line == first_shared_line
+    expect mistake.problem.message().contains("carriage return")
+    return
+  }
+
+  expect script.steps.map(step => step.text) == steps and first_shared_line is none
+}
