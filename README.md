@@ -44,7 +44,7 @@ The exit code is 0 if the script ran, whatever became of its transactions. It's 
 
 ## Scripts
 
-A script has a step on each line, and a line that starts with `#` is a comment. A name is a path, so `ship/toys` is a child of the root `ship`. A key is one word, and a value is the rest of the line.
+A script has a step on each line, and a line that starts with `#` is a comment. A name is a path, so `ship/toys` is a child of the root `ship`. A key is one word, and a value is the rest of the line. Lines end in LF or CRLF, and a carriage return between a line's first and last non-blank characters is a mistake, even in a comment.
 
 | Step | What it does |
 |-|-|

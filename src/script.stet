@@ -39,6 +39,7 @@ pub fn Step.request(self) -> Request? {
 
 pub type Problem =
   | not_utf8
+  | carriage_return
   | unknown_step(Text)
   | expected(Text)
   | bad_name(Text)
@@ -51,6 +52,7 @@ pub type Problem =
 pub fn Problem.message(self) -> Text {
   match self {
     :not_utf8 => "the line isn't UTF-8"
+    :carriage_return => "there's a carriage return inside the line"
     :unknown_step(word) => "there's no step called {word}"
     :expected(form) => "expected {form}"
     :bad_name(name) => "the name {name} has an empty part"
@@ -92,6 +94,7 @@ pub fn parse(source: [u8]) -> Script {
   parser.declared[""] = Declared { draft: Draft { parent: world, is_required: false }, line: 0 }
   for index, untrimmed in text.lines() {
     line = untrimmed.trim()
+    if line.has('\r') { fail Mistake { line: index + 1, problem: :carriage_return } }
     if line.is_empty() or line.starts_with("#") { continue }
     parser.add_step(index + 1, line) catch problem { fail Mistake { line: index + 1, problem } }
   }
