@@ -61,3 +61,18 @@ awk 'BEGIN {
 }' > line
 (ulimit -t 15; "$PROGRAM" run line.db line > out)
 test "$("$PROGRAM" show line.db | wc -l)" -eq 180000
+
+# 100,000 inspections that fail a check, and 100,000 that never end. One parcel waits for them all.
+awk 'BEGIN {
+  print "begin a"
+  for (i = 0; i < 100000; i++) {
+    printf "begin a/f%d optional\ncheck a/f%d hold yes\n", i, i
+    printf "begin a/u%d optional\nadd a/u%d fee 5\n", i, i
+  }
+  print "begin b\nwrite b hold yes\ncommit b"
+  print "begin a/r\nadd a/r fee 20\nread a/r hold\ncommit a/r\ncommit a"
+}' > inspections
+(ulimit -t 15; "$PROGRAM" run inspections.db inspections > out)
+test "$(grep -c '^a/u.* failed: it was still open when the script ended$' out)" -eq 100000
+grep -q 'read a/r hold -> no value$' out
+test "$("$PROGRAM" show inspections.db)" = "$(printf 'fee 20\nhold yes')"
