@@ -1,15 +1,7 @@
 # Notes
 
 ## Open questions
-SPEC.md leaves these open. Each has the answer that the program gives today.
-
-- **Should an optional child be spared when giving it up doesn't end the deadlock?** It isn't, as cycles are broken one at a time. In `begin a; begin b; write a x 1; write b y 1; begin a/o optional; read a/o y; read a y; read b x`, a/o is aborted and then so is b. So a is saved without a/o, though losing b alone would have done, as it does if the two reads of y are swapped. Breaking the cycles that cost a root first would spare a/o.
-- **Does a parent wait for an optional child?** No. Its commit discards the optional children that are still open.
-- **Is a commit refused while a required child is open, or does it wait?** It waits.
-- **What becomes of a parent whose required child has failed?** It stays open and can go on working, but its commit aborts it. Only an optional child can be replaced.
-- **May a parent work while its children are open?** Yes. It waits for their locks as a sibling would, and they never wait for its locks.
-- **Is a cycle a deadlock if a parent's commit would end it, by discarding an optional child?** Yes. It's broken as it forms, with no look ahead in the script. So in `begin a; begin b; begin a/o optional; begin b/p optional; write a x 1; write b/p y 1; read a/o y; read b/p x; commit a`, b/p is aborted, though `commit a` would have freed it.
-- **Who loses a deadlock?** Work that can't commit anyway, or else optional work, or else a whole root. Within work that can't commit, an optional child goes before a root. Among equals, it's the one whose `begin` is latest in the script.
+- **Should a failed check's lock outlast a parent that then loses a deadlock?** It doesn't, as a child that's aborted, loses a deadlock or is never ended passes on nothing. In `begin a; begin b; begin a/o optional; begin a/o/c; check a/o/c x 1; write b y 1; read a/o y; write b x 1; commit a/o; commit b; commit a`, a/o loses a deadlock before its commit can fail, b changes x, and a is saved without a/o. Rule 7 is taken to allow that, since a/o was lost to the deadlock and not to the check. But the failed check is what gave a/o its lock, and it makes a/o the preferred victim.
 
 ## Rules that must always hold
 1. A child's writes reach its siblings only after it commits to their parent, and reach outsiders only when the root commits.
@@ -24,11 +16,16 @@ SPEC.md leaves these open. Each has the answer that the program gives today.
 
 ## Other rules
 - A name is used once in a script, and no step of a transaction may come after its own `commit` or `abort`. Its children's steps may.
+- A parent may work while its children are open. It waits for their locks as a sibling would.
+- A parent whose required child has failed stays open and can go on working, but its commit fails.
 - The steps of a transaction that has failed or never began are skipped, and printed as such.
 - `add` fails its transaction if the value isn't a 64-bit whole number, or the sum wouldn't be.
 - Only an optional child of the same parent can be replaced. Several siblings may replace the same one, and a replacement that's optional can be replaced in turn.
 - A reader doesn't queue behind a writer who is waiting.
-- A deadlock's victim is the nearest optional transaction at or above a waiter or holder in the cycle, or else its root. It isn't tried again. Cycles are broken one at a time, so one wait can cost several victims.
+- A deadlock's victim is the nearest optional transaction at or above a waiter or holder in the cycle, or else its root. It isn't tried again.
+- Of those, work that can't commit anyway loses first, or else optional work, or else a whole root. Within work that can't commit, an optional child goes before a root. Among equals, it's the one whose `begin` is latest in the script.
+- Cycles are broken one at a time, so one wait can cost several victims, and an optional child can be lost for nothing. In `begin a; begin b; write a x 1; write b y 1; begin a/o optional; read a/o y; read a y; read b x`, a/o is aborted and then so is b, though losing b alone would have done.
+- A cycle is a deadlock even if a later commit would have ended it. In `begin a; begin b; begin a/o optional; begin b/p optional; write a x 1; write b/p y 1; read a/o y; read b/p x; commit a`, b/p is aborted, though `commit a` would have freed it.
 - The roots that are left open at the end are aborted together, so no waiting step runs because of that.
 - Commits are saved in batches, each before its lines are printed. After a crash, a failed save or lost output, the store has the run's first few root commits: all that were printed, and perhaps more.
 - Commands on one store take turns. A `run` waits for any other command, and a `show` waits for a `run`.

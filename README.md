@@ -92,6 +92,8 @@ These proofs take the tree and the keys as they're given them, and end where a r
 
 ## Size
 
-The data and the script are held in memory. On a four-core machine, 200,000 roots (1.2 million steps) take about a second, and so do 200,000 transactions who wait for one key, or in one chain, or as the parcels of a few consignments. Each batch, of about 256 KB of output, costs three syncs: one for the log, and two to note its number. A root with 3 million short writes takes 4 s and 1.6 GB.
+The data and the script are held in memory. On a four-core machine, 200,000 roots (1.2 million steps) take about a second, and so do 200,000 transactions who wait for one key, or in one chain, or as the parcels of a few consignments. Each batch, of about 256 KB of output, costs three syncs: one for the log, and two to note its number.
 
-The search for deadlocks can still grow with the square of the script. It goes through all of a key's readers, so 20,000 open parcels that all read one key and then all write it take 3 s, and 50,000 take 22 s. An `add` with no earlier `read` avoids both that and their deadlocks. A transaction that has been waited for also searches the whole chain of waits ahead of it, so a chain of 10,000 takes 4 s if each already has a waiter when it joins.
+A very large root takes about eight times the size of its values in memory: 8 GB for 1 GB of values, and 18 GB for 2.3 GB. One with 3 million short writes takes 4 s and 1.7 GB.
+
+The search for deadlocks can still grow with the square of the script. It goes through all of a key's readers, so 20,000 open parcels that all read one key and then all write it take 3 s, and 50,000 take 22 s. A failed child's `check` counts as a read by its parent. An `add` with no earlier `read` avoids both that and their deadlocks. A transaction that has been waited for also searches the whole chain of waits ahead of it, so a chain of 10,000 takes 4 s if each already has a waiter when it joins.

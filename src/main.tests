@@ -492,6 +492,32 @@ test "a failed add passes on a read lock, and an abort passes on nothing" with s
     """))
 }
 
+test "a failed check's lock is lost if the parent that has it loses a deadlock" with scenarios {
+  with_tool(() => expect_transcript("""
+    1: begin a -> ok
+    2: begin b -> ok
+    3: begin a/o optional -> ok
+    4: begin a/o/c -> ok
+    5: check a/o/c x 1 -> failed: a check of x found no value
+    6: write b y 1 -> ok
+    7: read a/o y -> waits for b
+    8: write b x 1 -> waits for a/o
+    deadlock: b wants x from a/o; a/o wants y from b
+    a/o failed: it lost a deadlock
+    7: read a/o y -> skipped
+    8: write b x 1 -> ok
+    9: commit a/o -> skipped
+    10: commit b -> saved
+    11: commit a -> saved
+
+    Outcome
+      a: committed
+        o (optional): failed, as it lost a deadlock
+          c: failed, as a check of x found no value
+      b: committed
+    """))
+}
+
 test "two commands at once act as if one ran after the other" with scenarios {
   commands = ["run db one.txt", "show db"]
   (first, second) = (commands[each(0..2)], commands[each(0..2)])
