@@ -71,8 +71,8 @@ A deadlock needn't be between two waiters. If a parcel of `east` waits for a loc
 - No committed parent has a required child that's open or failed.
 - A read only returns a version that's committed, its own or an ancestor's, and takes the read lock. A write only happens when every other holder of the key is an ancestor, and becomes the key's newest version. It changes nobody else's version or read lock.
 - A commit gives the parent all of the transaction's versions and read locks, and none of an open child's. The parent's own version of a key only goes if the child's takes its place, and everyone else's are left as they were.
-- An abort removes every version and read lock of the transaction and its descendants, and leaves all others as they were.
-- An abort that keeps a child's reads gives the parent just that child's read locks. It removes every version and every other lock of the child and its descendants, and leaves all others as they were.
+- A plain abort removes every version and read lock of the transaction and its descendants, and leaves all others as they were.
+- The abort that follows a child's failed step gives the parent that child's read locks. It removes every version and every other lock of the child and its descendants, and leaves all others as they were.
 - Only open transactions hold locks, apart from the store itself.
 - Committed values only change at a root's commit. That step's outcome carries just that root's writes, and they're the new values.
 - A step's line and its writes go into the same batch. A batch's writes, in order, turn the committed values before it into those after it.
@@ -88,7 +88,7 @@ These proofs take the tree and the keys as they're given them, and end where a r
 - Replaying the log, checkpoints, that a root reported as saved survives, and that none is saved in part. A simulation tries kills, power cuts and disk failures, during saves, checkpoints and recovery, two commands at once, and a folder that's swapped for a backup during a run. Its checkpoints are made small.
 - That a damaged store is refused, and left as it was. Each file of a small store is removed, and cut and changed at every byte that's in use. NOTES.md has the exceptions.
 
-**Checked at run time:** that only an open transaction takes a step, that a committing transaction's parent is open and its open children lie within it, and that descendants give up their versions before their ancestors do.
+**Checked at run time:** that only an open transaction takes a step, that a transaction only passes locks to an open parent, that a committing one's open children lie within it, and that descendants give up their versions before their ancestors do.
 
 ## Size
 
