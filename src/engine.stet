@@ -12,7 +12,7 @@ pub data Request { key: KeyId, mode: Mode }
 // A value that a root has committed, which is none if it deleted the key.
 pub data Write { key: KeyId, value: Text? }
 
-// What a commit or an abort did.
+// What a commit, an abort or a setback did.
 pub data Ending {
   freed: List<KeyId> = [],      // Keys whose locks were passed up or released.
   published: List<Write> = [],  // What a root has committed, which has to be saved.
@@ -242,6 +242,36 @@ pub fn Engine.abort(edit self, tx: Id) -> Ending {
   claim @keeps_committed(old self)
   claim @has_no_new_locks(old self) and @family.has_tree_of(old @family)
 
+  ending = @release_family(tx)
+  @family.abort(tx)
+  ending
+}
+
+// Removes the versions and locks of the transaction and all its descendants, but leaves it open.
+pub fn Engine.set_back(edit self, tx: Id) -> Ending {
+  // Their versions and read locks are all gone, and everyone else's are as they were.
+  claim removes_only(old @records, @records, tx, (old @family).span(tx).end)
+  claim result.published.is_empty() and result.names_each_change(old @records, @records)
+  claim @keeps_committed(old self)
+
+  // Nobody fails, and its descendants haven't begun.
+  claim @family.has_tree_of(old @family) and every other in 0..@family.size() {
+    @family.state(other)
+      == if tx < other < @family.span(tx).end { :planned } else { (old @family).state(other) }
+  }
+
+  ending = @release_family(tx)
+  @family.set_back(tx)
+  ending
+}
+
+fn Engine.release_family(edit self, tx: Id) -> Ending {
+  claim removes_only(old @records, @records, tx, @family.span(tx).end)
+  claim result.published.is_empty() and result.names_each_change(old @records, @records)
+  claim every key in (old @held)[tx] { result.freed.has(key) }
+  claim every member in tx..@family.span(tx).end { @held[member].is_empty() }
+  claim @has_no_new_locks(old self)
+
   var ending = Ending {}
   for member in reverse tx..@family.span(tx).end {
     invariant every other in member..@family.span(tx).end { @held[other].is_empty() }
@@ -250,7 +280,6 @@ pub fn Engine.abort(edit self, tx: Id) -> Ending {
     @release(member)
   }
 
-  @family.abort(tx)
   ending
 }
 

@@ -76,3 +76,15 @@ test "a child can fail and leave its parent its read locks, but not its open chi
   expect engine.read(outsider, duty) == "0"
   expect engine.allows(outsider, Request { key: status, mode: :writing })
 }
+
+test "a setback removes a family's work and passes on nothing, so the work can be done again" {
+  var engine = consignment()
+  engine.write(ship, duty, "10")
+  _ = engine.read(books, status)
+  engine.write(scan, duty, "30")
+  if each(true, false) { _ = engine.commit(scan) }
+  expect engine.set_back(books).freed.sorted() == [duty, status]
+  expect engine.allows(outsider, Request { key: status, mode: :writing })
+  engine.begin(scan)
+  expect engine.read(scan, duty) == "10"
+}

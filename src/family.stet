@@ -53,7 +53,7 @@ data Node {
   state: State = :planned,
   awaited: Set<Id> = Set(),  // The required children that are open or have failed.
   failed_child: Id? = none,  // The first required child to fail.
-  is_doomed: Bool = false,   // It's the failure unit of a required transaction that has failed.
+  dooms: Size = 0,           // It's the failure unit of this many nodes' `failed_child`.
 }
 
 pub type Family { nodes: List<Node> }
@@ -138,7 +138,7 @@ pub fn Family.failure_unit(self, id: Id) -> Id {
 }
 
 // Returns whether an earlier failure means that this transaction's work can never be saved.
-pub fn Family.is_doomed(self, id: Id) -> Bool { @lineage(id).any(at => @nodes[at].is_doomed) }
+pub fn Family.is_doomed(self, id: Id) -> Bool { @lineage(id).any(at => @nodes[at].dooms > 0) }
 
 // Returns how many required children stand in the way of this transaction's commit.
 pub fn Family.awaited_count(self, id: Id) -> Size { @nodes[id].awaited.size }
@@ -181,6 +181,26 @@ pub fn Family.abort(edit self, id: Id) {
   if member.is_required and @failed_child(member.parent) is none {
     @nodes[member.parent].failed_child = id
     unit = @failure_unit(id)
-    @nodes[unit].is_doomed = true
+    @nodes[unit].dooms += 1
+  }
+}
+
+// Leaves the transaction open, and its descendants as if they had never begun.
+pub fn Family.set_back(edit self, id: Id) {
+  require id != world, @is_open(id)
+  claim @has_tree_of(old self)
+  claim every other, node in @nodes {
+    node.state == if id < other < @span(id).end { :planned } else { (old @nodes)[other].state }
+  }
+
+  for descendant in id + 1..@span(id).end {
+    parent = @parent(descendant)
+    @nodes[descendant].state = :planned
+    @nodes[parent].awaited.swap_remove(descendant)
+    if @failed_child(parent) == descendant {
+      @nodes[parent].failed_child = none
+      unit = @failure_unit(descendant)  // This may be above `id`.
+      @nodes[unit].dooms -= 1
+    }
   }
 }

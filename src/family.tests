@@ -57,3 +57,29 @@ test "an abort discards descendants, even those that had committed" {
   expect [ship, books, scan, toys].map(id => family.state(id))
     == [:open, :failed, :discarded, :open]
 }
+
+test "a setback leaves its transaction open, and its descendants as if they had never begun" {
+  var family = consignment()
+  if each(true, false) { family.commit(scan) } else { family.abort(scan) }
+  family.set_back(books)
+  expect [ship, books, scan, toys].map(id => family.state(id)) == [:open, :open, :planned, :open]
+  expect family.awaited_count(books) == 0 and family.failed_child(books) is none
+  expect family.awaited_count(ship) == 1 and not family.is_doomed(ship)
+}
+
+test "a setback doesn't undo a failure outside its family" {
+  var family = Family.new(arrange([
+    Draft { parent: world, is_required: false },
+    Draft { parent: world, is_required: false },
+    Draft { parent: ship, is_required: true },
+    Draft { parent: books, is_required: true },
+    Draft { parent: ship, is_required: true },
+  ]))
+  for id in ship..=toys { family.begin(id) }
+  family.abort(scan)
+  family.abort(toys)
+  family.set_back(books)
+  expect family.is_doomed(ship) and family.failed_child(ship) == toys
+  family.set_back(ship)
+  expect not family.is_doomed(ship)
+}
