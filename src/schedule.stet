@@ -46,8 +46,10 @@ pub type Event =
 
 data Progress {
   first: StepId? = none,
-  abort: StepId? = none,  // An abort doesn't queue behind a step that's waiting.
-  has_commit: Bool = false,
+  commit: StepId? = none,
+  abort: StepId? = none,
+  next: StepId? = none,        // The step that it has got to.
+  is_abort_due: Bool = false,  // An abort doesn't queue behind a step that's waiting.
   waiting: StepId? = none,
 }
 
@@ -65,9 +67,8 @@ pub type Run {
   hints: Hints,
   progress: List<Progress>,
   following: List<StepId?>,  // For each step, its transaction's next one.
-  is_finished: List<Bool>,
-  ready: Heap<StepId>,     // Steps worth trying, which include the earliest that can run.
-  unended: Heap<Unended>,  // Those that have begun, under a root that has a commit.
+  ready: Heap<StepId>,       // Steps worth trying, which include the earliest that can run.
+  unended: Heap<Unended>,    // Those that have begun, under a root that has a commit.
   events: List<Event>,
 }
 
@@ -76,7 +77,7 @@ pub fn Run.new(script: Script, take values: List<Text?>) -> Run {
   var progress = List.filled(script.transactions.size, Progress {})
   var following = List<StepId?>.filled(script.steps.size, none)
   for at, step in reverse script.steps {
-    if step.action is :commit { progress[step.tx].has_commit = true }
+    if step.action is :commit { progress[step.tx].commit = at }
     if step.action is :abort {
       progress[step.tx].abort = at
     } else {
@@ -92,13 +93,12 @@ pub fn Run.new(script: Script, take values: List<Text?>) -> Run {
     hints: Hints.new(),
     progress,
     following,
-    is_finished: List.filled(script.steps.size, false),
     ready: Heap(),
     unended: Heap(),
     events: [],
   }
 
-  run.offer(run.progress[world].first)
+  run.reach(world)
   run
 }
 
@@ -141,7 +141,7 @@ pub fn Run.advance(edit self) -> List<Event>? {
     invariant if @events.is_empty() { identical(@engine, old @engine) }
 
     if @ready.pop((a, b) => a < b) is some(step) {
-      if not @is_finished[step] { @attempt(step) }
+      if @is_due(step) { @attempt(step) }
     } else if @unended.pop(begins_earlier) is some(unended) {
       if @engine.family.is_open(unended.tx) { @stop(unended.unit, :unfinished) }
     } else {
@@ -155,6 +155,35 @@ pub fn Run.advance(edit self) -> List<Event>? {
 
 fn Run.offer(edit self, step: StepId?) {
   if step is some(at) { @ready.push(at, (a, b) => a < b) }
+}
+
+// Returns whether the step's transaction has got to it. One that was offered may since have run.
+fn Run.is_due(self, at: StepId) -> Bool {
+  progress = @progress[@script.steps[at].tx]
+  progress.next == at or (progress.abort == at and progress.is_abort_due)
+}
+
+fn Run.move_to(edit self, tx: Id, step: StepId?) {
+  @progress[tx].next = step
+  @offer(step)
+}
+
+// Lets the transaction's steps be taken, once its `begin` has run or been skipped.
+fn Run.reach(edit self, tx: Id) {
+  @move_to(tx, @progress[tx].first)
+  @progress[tx].is_abort_due = true
+  @offer(@progress[tx].abort)
+}
+
+fn Run.move_past(edit self, at: StepId) {
+  step = @script.steps[at]
+  if step.action is :abort {
+    @progress[step.tx].is_abort_due = false
+  } else {
+    @move_to(step.tx, @following[at])
+  }
+
+  if step.action is :begin(child) { @reach(child) }
 }
 
 fn Run.attempt(edit self, at: StepId) {
@@ -173,13 +202,7 @@ fn Run.attempt(edit self, at: StepId) {
   outcome = if @engine.family.is_open(step.tx) { @perform(at) } else { Outcome.skipped }
   if outcome is :failed(cause) { @fail_transaction(step.tx, cause) }
   @events.insert(0, :step(at, outcome))  // The step is reported ahead of what it causes.
-  @is_finished[at] = true
-
-  @offer(@following[at])
-  if step.action is :begin(child) {
-    @offer(@progress[child].first)
-    @offer(@progress[child].abort)
-  }
+  @move_past(at)
 
   request = step.request() else return
   @offer_lock(request.key)
@@ -304,11 +327,11 @@ fn Run.perform(edit self, at: StepId) -> Outcome {
 }
 
 fn Run.note_if_unended(edit self, tx: Id) {
-  if @progress[tx].has_commit or @progress[tx].abort is not none { return }
+  if @progress[tx].commit is not none or @progress[tx].abort is not none { return }
 
   family = @engine.family
   unit = family.failure_unit(tx)
-  if family.is_root(unit) or not @progress[family.root(unit)].has_commit { return }
+  if family.is_root(unit) or @progress[family.root(unit)].commit is none { return }
   @unended.push(Unended { tx, unit, line: @script.transactions[unit].line }, begins_earlier)
 }
 
