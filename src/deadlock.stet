@@ -7,7 +7,7 @@
 //
 // Each deadlock is broken as it forms, so a search only has to look at what the last step changed.
 import ./engine { Engine, KeyId, Request }
-import ./family { Id }
+import ./family { Family, Id }
 import ./hints { Hints }
 import ./script { Script, StepId }
 import ./waits { Waits }
@@ -118,6 +118,18 @@ fn explore(
 
 fn is_new_lead(waits: Waits, reached_by: Map<Id, Edge>, sibling: Id) -> Bool {
   waits.has_any(sibling) and not reached_by.has(sibling)
+}
+
+// Returns the roots that the cycle runs through, or the siblings if it lies within one root.
+pub fn rivals(family: Family, script: Script, cycle: [Link]) -> List<Id> {
+  cycle.map(link => {
+    var head = script.steps[link.step].tx
+    while not family.parent_span(head).contains(family.span(link.holder)) {
+      head = family.parent(head)
+    }
+
+    head
+  })
 }
 
 // Returns whom to abort. The loss of any waiter or holder removes its link, and the victim is all

@@ -105,3 +105,25 @@ test "a parent that waits to replace its optional child can't commit its way out
     "{two_roots}; begin a/o optional; read a/o y; begin a/r replaces a/o; commit a; read b x"
   ) == "a/o"
 }
+
+// Returns the rivals in the first deadlock.
+fn first_rivals(steps: Str) -> List<Text> {
+  script = scripts.parse(steps.replace(";", "\n"))
+  var run = Run.new(script, List<Text?>.filled(script.keys.size, none))
+  while run.advance() is some(events) {
+    for event in events {
+      :deadlock(cycle) = event else continue
+      return rivals(run.engine.family, script, cycle).map(tx => copy script.name(tx)).sorted()
+    }
+  }
+
+  []
+}
+
+test "a cycle's rivals are the roots that it runs through, or else the siblings" {
+  expect first_rivals("{two_roots}; begin a/o optional; read a/o y; read b x") == ["a", "b"]
+  expect first_rivals(
+    "begin a; begin a/p; begin a/q optional; begin a/p/holds; begin a/p/waits;"
+      + "write a/p/holds x 1; write a/q y 1; read a/p/waits y; read a/q x"
+  ) == ["a/p", "a/q"]
+}
