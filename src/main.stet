@@ -4,14 +4,21 @@ import system
 import ./batch { Batch }
 import ./schedule { Run }
 import ./script { Mistake, Script }
+import ./setbacks { Retries }
 import ./store { Change, Store }
 
 // Runs scripts of nested transactions, and keeps what their roots commit in the folder STORE.
 type Command =
-  | run(store: cli.File, script: cli.FileOrDash)  // run a script, or standard input for -
-  | show(store: cli.File)                         // list the committed keys and values
+  // run a script, or standard input for -
+  | run(store: cli.File, script: cli.FileOrDash, RunOptions)
+  | show(store: cli.File)  // list the committed keys and values
+
+data RunOptions {
+  retries: Retries = 0,  // set each transaction back up to N times before a deadlock fails anyone
+}
 
 Command is cli.Cli
+RunOptions is cli.Cli { retries as "--retries N" }
 
 type Failure = store_failed(Text) | bad_script(Text) | output_lost(Text)
 
@@ -57,7 +64,7 @@ fn save_and_print(edit database: Store, keys: [Text], part: Batch) {
   print(part.text)
 }
 
-fn run_script(folder: Path, steps: Script, sizes: Sizes) {
+fn run_script(folder: Path, steps: Script, retries: Retries, sizes: Sizes) {
   claim never uses print except [save_and_print]
   claim never uses Store.save except [save_and_print]
   claim never uses Run.advance except [batch.next]
@@ -76,7 +83,7 @@ fn run_script(folder: Path, steps: Script, sizes: Sizes) {
   }
 
   database.set_checkpoint_size(sizes.checkpoint_bytes)
-  var run = Run.new(steps, steps.keys.map(key => database.get(key)))
+  var run = Run.new(steps, steps.keys.map(key => database.get(key)), retries)
   loop {
     invariant batch.next.calls.size == save_and_print.calls.size
 
@@ -102,7 +109,8 @@ fn run_command_line(sizes: Sizes) -> u8 {
   command = cli.read<Command>("clearance") catch e { return cli.report(e) }
   {
     match command {
-      :run(folder, file) => run_script(folder.path(), read_script(file), sizes)
+      :run(folder, file, options) =>
+        run_script(folder.path(), read_script(file), options.retries, sizes)
       :show(folder) => show(folder.path())
     }
   } catch failure {

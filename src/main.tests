@@ -15,7 +15,7 @@ fn with_tool(scene: fn()) {
 
 // Runs the script that the transcript quotes, and expects the transcript as its
 // output.
-fn expect_transcript(transcript: Str) {
+fn expect_transcript(transcript: Str, command: Str = "run") {
   var lines = Map<Int, Text>()
   for line in transcript.lines() {
     (number, some(rest)) = line.cut_text(": ") else continue
@@ -26,7 +26,7 @@ fn expect_transcript(transcript: Str) {
 
   // The first save to a new store prints a notice.
   expect run_command("run db one.txt").stderr.contains("a new empty one was created")
-  expect run_command("run db -", input: source) == CommandResult { stdout: "{transcript}\n" }
+  expect run_command("{command} db -", input: source) == CommandResult { stdout: "{transcript}\n" }
 }
 
 test "a write reaches siblings at the child's commit, and outsiders at the root's" with scenarios {
@@ -516,6 +516,300 @@ test "a failed check's lock is lost if the parent that has it loses a deadlock" 
           c: failed, as a check of x found no value
       b: committed
     """))
+}
+
+fn expect_with_retries(retries: Int, transcript: Str) {
+  with_tool(() => expect_transcript(transcript, "run --retries {retries}"))
+}
+
+test "a root that's set back starts again on the line of its commit" with scenarios {
+  expect_with_retries(3, """
+    1: begin a -> ok
+    2: begin b -> ok
+    3: begin a/o optional -> ok
+    4: add a/o duty 5 -> "5"
+    5: add b quota -1 -> "-1"
+    6: add b duty 7 -> waits for a/o
+    7: add a/o quota -1 -> waits for b
+    deadlock: a/o wants quota from b; b wants duty from a/o
+    b is set back
+    7: add a/o quota -1 -> "-1"
+    8: commit a/o -> passed to a
+    10: begin c -> ok
+    11: add c duty 100 -> waits for a
+    12: commit a -> saved
+    b starts again
+    5: add b quota -1 -> "-2"
+    6: add b duty 7 -> "12"
+    9: commit b -> saved
+    11: add c duty 100 -> "112"
+    13: commit c -> saved
+
+    Outcome
+      a: committed
+        o (optional): committed
+      b (set back 1 time): committed
+      c: committed
+    """)
+}
+
+test "parcels of one consignment are set back, and not their root" with scenarios {
+  expect_with_retries(1, """
+    1: begin s -> ok
+    2: begin s/p -> ok
+    3: begin s/q -> ok
+    4: write s note open -> ok
+    5: read s/p duty -> no value
+    6: read s/q duty -> no value
+    7: add s/p duty 30 -> waits for s/q
+    8: add s/q duty 12 -> waits for s/p
+    deadlock: s/q wants duty from s/p; s/p wants duty from s/q
+    s/q is set back
+    7: add s/p duty 30 -> "30"
+    10: commit s -> waits for 2 required children
+    11: commit s/p -> passed to s
+    s/q starts again
+    6: read s/q duty -> "30"
+    8: add s/q duty 12 -> "42"
+    9: commit s/q -> passed to s
+    10: commit s -> saved
+
+    Outcome
+      s: committed
+        p: committed
+        q (set back 1 time): committed
+    """)
+}
+
+test "a second try reads afresh, and may need no replacement" with scenarios {
+  expect_with_retries(1, """
+    1: begin a -> ok
+    2: begin b -> ok
+    3: write a fee 2 -> ok
+    4: begin b/x optional -> ok
+    5: check b/x trusted yes -> failed: a check of trusted found no value
+    6: commit b/x -> skipped
+    7: begin b/h replaces b/x -> ok
+    8: write b/h route searched -> ok
+    9: commit b/h -> passed to b
+    10: write a trusted yes -> waits for b
+    11: add b fee 1 -> waits for a
+    deadlock: b wants fee from a; a wants trusted from b
+    b is set back
+    10: write a trusted yes -> ok
+    12: commit a -> saved
+    b starts again
+    4: begin b/x optional -> ok
+    5: check b/x trusted yes -> ok
+    6: commit b/x -> passed to b
+    7: begin b/h replaces b/x -> not needed
+    8: write b/h route searched -> skipped
+    9: commit b/h -> skipped
+    11: add b fee 1 -> "3"
+    13: commit b -> saved
+
+    Outcome
+      a: committed
+      b (set back 1 time): committed
+        x (optional): committed
+        h (replaces x): never began
+    """)
+}
+
+test "a rival with no retry left is passed over" with scenarios {
+  expect_with_retries(1, """
+    1: begin a -> ok
+    2: begin b -> ok
+    3: begin c -> ok
+    4: write a x 1 -> ok
+    5: write c y 1 -> ok
+    6: read a y -> waits for c
+    7: read c x -> waits for a
+    deadlock: c wants x from a; a wants y from c
+    c is set back
+    6: read a y -> no value
+    8: write b z 1 -> ok
+    10: commit a -> saved
+    c starts again
+    5: write c y 1 -> ok
+    7: read c x -> "1"
+    9: read c z -> waits for b
+    12: read b y -> waits for c
+    deadlock: b wants y from c; c wants z from b
+    b is set back
+    9: read c z -> no value
+    11: commit c -> saved
+    b starts again
+    8: write b z 1 -> ok
+    12: read b y -> "1"
+    13: commit b -> saved
+
+    Outcome
+      a: committed
+      b (set back 1 time): committed
+      c (set back 1 time): committed
+    """)
+}
+
+test "a replacement waits for an original that's set back" with scenarios {
+  expect_with_retries(1, """
+    1: begin s -> ok
+    2: begin s/p -> ok
+    3: begin s/o optional -> ok
+    4: write s/p x 1 -> ok
+    5: write s/o y 1 -> ok
+    6: read s/p y -> waits for s/o
+    7: read s/o x -> waits for s/p
+    deadlock: s/o wants x from s/p; s/p wants y from s/o
+    s/o is set back
+    6: read s/p y -> no value
+    8: begin s/r replaces s/o -> waits for s/o
+    10: commit s/p -> passed to s
+    s/o starts again
+    5: write s/o y 1 -> ok
+    7: read s/o x -> "1"
+    9: commit s/o -> passed to s
+    8: begin s/r replaces s/o -> not needed
+    11: commit s/r -> skipped
+    12: commit s -> saved
+
+    Outcome
+      s: committed
+        p: committed
+        o (optional, set back 1 time): committed
+        r (replaces o): never began
+    """)
+}
+
+test "starting again waits for every other rival to commit or fail" with scenarios {
+  expect_with_retries(2, """
+    1: begin a -> ok
+    2: begin b -> ok
+    3: begin c -> ok
+    4: write a x 1 -> ok
+    5: write b y 1 -> ok
+    6: write c z 1 -> ok
+    7: read a y -> waits for b
+    8: read b z -> waits for c
+    9: read c x -> waits for a
+    deadlock: c wants x from a; a wants y from b; b wants z from c
+    c is set back
+    8: read b z -> no value
+    11: commit b -> saved
+    7: read a y -> "1"
+    12: abort a -> ok
+    c starts again
+    6: write c z 1 -> ok
+    9: read c x -> no value
+    10: commit c -> saved
+
+    Outcome
+      a: failed, as the script aborted it
+      b: committed
+      c (set back 1 time): committed
+    """)
+}
+
+test "once no rival has a retry left, a deadlock has a victim" with scenarios {
+  expect_with_retries(1, """
+    1: begin a -> ok
+    2: begin b -> ok
+    3: begin c -> ok
+    4: write a x 1 -> ok
+    5: write b y 1 -> ok
+    6: write c z 1 -> ok
+    7: read a y -> waits for b
+    8: read b x -> waits for a
+    deadlock: b wants x from a; a wants y from b
+    b is set back
+    7: read a y -> no value
+    9: read a z -> waits for c
+    10: read c x -> waits for a
+    deadlock: c wants x from a; a wants z from c
+    c is set back
+    9: read a z -> no value
+    13: commit a -> saved
+    b starts again
+    5: write b y 1 -> ok
+    8: read b x -> "1"
+    11: begin b/p -> ok
+    14: commit b -> waits for 1 required child
+    c starts again
+    6: write c z 1 -> ok
+    10: read c x -> "1"
+    12: begin c/p -> ok
+    15: commit c -> waits for 1 required child
+    16: read b/p z -> waits for c
+    17: read c/p y -> waits for b
+    deadlock: c/p wants y from b; b/p wants z from c
+    c failed: it lost a deadlock
+    15: commit c -> skipped
+    16: read b/p z -> no value
+    17: read c/p y -> skipped
+    18: commit b/p -> passed to b
+    14: commit b -> saved
+    19: commit c/p -> skipped
+
+    Outcome
+      a: committed
+      b (set back 1 time): committed
+        p: committed
+      c (set back 1 time): failed, as it lost a deadlock
+        p: discarded with its parent
+    """)
+}
+
+test "an abort before starting again skips even the steps that had run" with scenarios {
+  expect_with_retries(1000, """
+    1: begin a -> ok
+    2: begin b -> ok
+    3: begin b/p -> ok
+    4: write b/p y 1 -> ok
+    5: commit b/p -> passed to b
+    6: write a x 1 -> ok
+    7: read a y -> waits for b
+    8: read b x -> waits for a
+    deadlock: b wants x from a; a wants y from b
+    b is set back
+    7: read a y -> no value
+    9: abort b -> ok
+    3: begin b/p -> skipped
+    4: write b/p y 1 -> skipped
+    5: commit b/p -> skipped
+    8: read b x -> skipped
+    10: commit a -> saved
+
+    Outcome
+      a: committed
+      b (set back 1 time): failed, as the script aborted it
+        p: never began
+    """)
+}
+
+test "a root can be set back a thousand times, and then it's its rival's turn" with scenarios {
+  // Each rival holds a key that b needs, and then wants b's.
+  rivals = List.filled_by(1001, n => "begin a{n}\nwrite a{n} k{n} 1").join("\n")
+  needs = List.filled_by(1001, n => "read b k{n}").join("\n")
+  clashes = List.filled_by(1001, n => "read a{n} duty\ncommit a{n}").join("\n")
+  source = "{rivals}\nbegin b\nadd b duty 7\n{needs}\ncommit b\n{clashes}"
+  with_tool(() => {
+    expect run_command("run --retries 1000 db -", input: source).stdout.lines().last_items(3) == [
+      "  a999: committed",
+      "  a1000 (set back 1 time): committed",
+      "  b (set back 1000 times): committed",
+    ]
+    expect run_command("show db").stdout.starts_with("duty 7\n")
+  })
+}
+
+test "retries that aren't a whole number from 0 to 1000 exit with 2, and change nothing"
+    with scenarios {
+  retries = each("-1", "1001", "1.5", "1e2", "two", "", "99999999999999999999")
+  with_tool(() => {
+    result = run_command("run --retries={retries} db one.txt")
+    expect result.exit_code == 2 and result.stdout == "" and result.stderr.contains("--retries")
+    expect run_command("show db").exit_code == 1
+  })
 }
 
 test "two commands at once act as if one ran after the other" with scenarios {

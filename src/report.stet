@@ -12,6 +12,8 @@ pub fn event_text(script: Script, event: Event) -> Text {
     }
     :stopped(tx, cause) => "{script.name(tx)} failed: {cause_text(script, cause)}\n"
     :deadlock(cycle) => "deadlock: {cycle.map(link => link_text(script, link)).join("; ")}\n"
+    :set_back(tx) => "{script.name(tx)} is set back\n"
+    :started_again(tx) => "{script.name(tx)} starts again\n"
   }
 }
 
@@ -66,7 +68,7 @@ pub fn add_tree(edit out: Text, run: Run) {
   out.add("\nOutcome\n")
   for tx in world + 1..run.script.transactions.size {
     indent = "  ".repeat(run.script.name(tx).count("/") + 1)
-    out.add("{indent}{last_name(run.script, tx)}{role(run.script, tx)}: {fate(run, tx)}\n")
+    out.add("{indent}{last_name(run.script, tx)}{brackets(run, tx)}: {fate(run, tx)}\n")
   }
 }
 
@@ -75,7 +77,8 @@ fn last_name(script: Script, tx: Id) -> Str {
   name.cut_last('/').1 else name
 }
 
-fn role(script: Script, tx: Id) -> Text {
+fn brackets(run: Run, tx: Id) -> Text {
+  script = run.script
   transaction = script.transactions[tx]
   var notes = List<Text>()
   if transaction.member.parent != world and not transaction.member.is_required {
@@ -83,6 +86,11 @@ fn role(script: Script, tx: Id) -> Text {
   }
 
   if transaction.replaces is some(original) { notes.push("replaces {last_name(script, original)}") }
+  setbacks = run.setbacks.count(tx)
+  if setbacks > 0 {
+    notes.push("set back {setbacks} {if setbacks == 1 { "time" } else { "times" }}")
+  }
+
   if notes.is_empty() { "" } else { " ({notes.join(", ")})" }
 }
 

@@ -1,12 +1,14 @@
 // Takes a script's steps through the engine. Of the steps that can run, the earliest in the script
 // always runs next. A step that has to wait holds up only its own transaction's later steps. When
 // none can run, optional work that the script never ends is given up before any root is.
+// A deadlock sets one of its rivals back to take its steps again, unless none has a retry left.
 import ./deadlock { Link }
 import ./engine { Ending, Engine, KeyId, Request, Write }
 import ./family { Id, world }
 import ./hints { Hints }
 import ./record { Mode }
 import ./script { Access, Script, Step, StepId }
+import ./setbacks { Retries, Setbacks }
 import ./waits { Waits }
 
 // Why a transaction failed.
@@ -43,6 +45,8 @@ pub type Event =
   | step(StepId, Outcome)
   | stopped(Id, Cause)  // A transaction failed, and not at a step of its own.
   | deadlock(List<Link>)
+  | set_back(Id)
+  | started_again(Id)
 
 data Progress {
   first: StepId? = none,
@@ -63,6 +67,7 @@ pub type Run {
   pub readonly script: read Script,
   pub readonly engine: Engine,
   pub readonly causes: Map<Id, Cause>,
+  pub readonly setbacks: Setbacks,
   waits: Waits,
   hints: Hints,
   progress: List<Progress>,
@@ -73,7 +78,7 @@ pub type Run {
 }
 
 // `values` has the committed value of each of the script's keys.
-pub fn Run.new(script: Script, take values: List<Text?>) -> Run {
+pub fn Run.new(script: Script, take values: List<Text?>, retries: Retries = 0) -> Run {
   var progress = List.filled(script.transactions.size, Progress {})
   var following = List<StepId?>.filled(script.steps.size, none)
   for at, step in reverse script.steps {
@@ -89,6 +94,7 @@ pub fn Run.new(script: Script, take values: List<Text?>) -> Run {
     script,
     engine: Engine.new(script.transactions.map(transaction => transaction.member), values),
     causes: Map(),
+    setbacks: Setbacks.new(retries),
     waits: Waits.new(progress.size),
     hints: Hints.new(),
     progress,
@@ -141,7 +147,12 @@ pub fn Run.advance(edit self) -> List<Event>? {
     invariant if @events.is_empty() { identical(@engine, old @engine) }
 
     if @ready.pop((a, b) => a < b) is some(step) {
-      if @is_due(step) { @attempt(step) }
+      tx = @script.steps[step].tx
+      if @is_due(step) {
+        @attempt(step)
+      } else if @progress[tx].commit == step and @setbacks.can_start_again(tx) {
+        @start_again(tx)
+      }
     } else if @unended.pop(begins_earlier) is some(unended) {
       if @engine.family.is_open(unended.tx) { @stop(unended.unit, :unfinished) }
     } else {
@@ -157,7 +168,8 @@ fn Run.offer(edit self, step: StepId?) {
   if step is some(at) { @ready.push(at, (a, b) => a < b) }
 }
 
-// Returns whether the step's transaction has got to it. One that was offered may since have run.
+// Returns whether the step's transaction has got to it. One that was offered may since have run,
+// or been set back.
 fn Run.is_due(self, at: StepId) -> Bool {
   progress = @progress[@script.steps[at].tx]
   progress.next == at or (progress.abort == at and progress.is_abort_due)
@@ -248,7 +260,7 @@ fn Run.start_waiting(edit self, at: StepId, obstacle: Obstacle) {
   request = step.request() else return
   @waits.add(@engine.family, step.tx, request, at)
   @hints.note_wait(@engine, @waits, step.tx, request)
-  while @engine.family.is_open(step.tx)
+  while @progress[step.tx].waiting == at
       and deadlock.after_wait(@engine, @waits, edit @hints, step.tx, request) is some(cycle) {
     @break_deadlock(cycle)
   }
@@ -257,9 +269,44 @@ fn Run.start_waiting(edit self, at: StepId, obstacle: Obstacle) {
 fn Run.break_deadlock(edit self, take cycle: List<Link>) {
   claim @is_quiet_since(old self) and not @events.is_empty()
 
-  victim = deadlock.choose_victim(@engine, @script, cycle)
   @events.push(:deadlock(cycle))
-  @stop(victim, :deadlock)
+  rivals = deadlock.rivals(@engine.family, @script, cycle)
+  if @setbacks.choose(@script, rivals) is some(tx) {
+    @set_back(tx, rivals)
+  } else {
+    @stop(deadlock.choose_victim(@engine, @script, cycle), :deadlock)
+  }
+}
+
+// Takes the transaction back to just after its `begin`, and holds it there.
+fn Run.set_back(edit self, tx: Id, rivals: [Id]) {
+  proved require @setbacks.has_retry(tx)
+  claim @is_quiet_since(old self) and not @events.is_empty()
+
+  @events.push(:set_back(tx))
+  @setbacks.add(tx, rivals)
+  ending = @engine.set_back(tx)
+  for member in tx..@engine.family.span(tx).end {
+    @stop_waiting(member)
+    @progress[member].next = none
+    if member != tx {
+      @progress[member].is_abort_due = false
+      @causes.swap_remove(member)
+      @setbacks.forget(member)
+    }
+  }
+
+  for key in ending.freed { @offer_lock(key) }
+}
+
+fn Run.start_again(edit self, tx: Id) {
+  @events.push(:started_again(tx))
+  @resume(tx)
+}
+
+// If the transaction is set back, lets its steps be taken again from the first.
+fn Run.resume(edit self, tx: Id) {
+  if @setbacks.end_wait(tx) { @move_to(tx, @progress[tx].first) }
 }
 
 // Takes the transaction's waiting step, if it has one, out of the queue for its lock.
@@ -374,12 +421,14 @@ fn Run.fail_transaction(edit self, tx: Id, take cause: Cause) {
   @follow_up(tx, ending)
 }
 
-// Keeps the cause, and frees the family's waiting steps so that they can be skipped.
+// Keeps the cause, and frees the family's steps that wait or are set back, so that they can be
+// skipped.
 fn Run.note_failure(edit self, tx: Id, take cause: Cause) {
   @causes[tx] = cause
   for member in tx..@engine.family.span(tx).end {
     @offer(@progress[member].waiting)
     @stop_waiting(member)
+    @resume(member)
   }
 }
 
@@ -394,6 +443,9 @@ fn Run.follow_up(edit self, tx: Id, ending: Ending) {
 
   for key in ending.freed { @offer_lock(key) }
   @offer(@progress[@engine.family.parent(tx)].waiting)
+
+  // Starting again takes its turn on the line of the transaction's commit.
+  for rival in @setbacks.note_end(tx) { @offer(@progress[rival].commit) }
 }
 
 // They all go at once, so that no waiting step runs only because the script has ended.

@@ -181,6 +181,7 @@ fn check_against_model(seed: Int, generate: fn(edit random.Rng) -> List<Line>) -
         }
         :stopped(tx, :parent_committed) => expect plain.states[script.name(tx)] is :failed
         :stopped(tx, _) => plain.abort(script.name(tx))
+        :set_back(_) | :started_again(_) => panic("there are no retries")
       }
     }
 
