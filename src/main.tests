@@ -305,8 +305,8 @@ test "lost output exits with 3" with scenarios {
   })
 }
 
-fn run_lines(lines: [Str]) -> Text {
-  result = run_command("run db -", input: lines.join("\n"))
+fn run_lines(lines: [Str], command: Str = "run") -> Text {
+  result = run_command("{command} db -", input: lines.join("\n"))
   expect result.exit_code == 0
   result.stdout
 }
@@ -854,6 +854,8 @@ fn with_small_sizes(scene: fn()) {
 fn follow_transcript(edit plain: Model, printed: Str) {
   for line in printed.lines() {
     if line.strip_suffix(" failed: it lost a deadlock") is some(victim) { plain.abort(victim) }
+    if line.strip_suffix(" is set back") is some(name) { plain.set_back(name, []) }
+    if line.strip_suffix(" starts again") is some(name) { plain.start_again(name) }
     if line.ends_with("when the script ended") { plain.abort(line.cut(' ').0) }
     (step, some(outcome)) = line.cut_text(" -> ") else continue
     number = step.cut(':').0.to_int() else panic("a step's line is numbered")
@@ -871,10 +873,11 @@ test "random scripts, run one after another, leave what the model does" (seed: u
   set_time_limit(120s)
   var rng = random.new(seed), stored = Map<Text, Text>()
   with_small_sizes(() => {
-    for _ in 0..5 {
+    for retries in [0, 0, 0, 1, 3, 0, 0] {
       lines = random_scripts.generate(edit rng)
-      var plain = Model.new(lines, stored)
-      follow_transcript(edit plain, run_lines([random_scripts.source(lines)]))
+      var plain = Model.new(lines, stored, retries)
+      printed = run_lines([random_scripts.source(lines)], "run --retries {retries}")
+      follow_transcript(edit plain, printed)
       stored = plain.committed_values()
       listing = stored.map((key, value) => "{key} {value}\n").sorted().join("")
       expect run_command("show db") == CommandResult { stdout: listing }

@@ -18,11 +18,14 @@ pub data Model {
   required: Set<Text> = Set(),
   locks: List<Lock> = [],
   histories: Map<Text, List<Action>>,
+  retries: Int,
+  setbacks: List<Text> = [],                 // Each that has been set back, once for each time.
+  held_back: Map<Text, List<Text>> = Map(),  // Those that are set back now, and their rivals.
 }
 
-pub fn Model.new(lines: List<Line>, stored: Map<Text, Text>) -> Model {
+pub fn Model.new(lines: List<Line>, stored: Map<Text, Text>, retries: Int) -> Model {
   earlier_work = stored.map((key, value) => Action { key, value, is_write: true })
-  Model { lines, histories: Map.of_pairs([("", earlier_work)]) }
+  Model { lines, histories: Map.of_pairs([("", earlier_work)]), retries }
 }
 
 pub fn parent_of(name: Str) -> Str { name[..name.find_last('/') else 0] }
@@ -80,11 +83,17 @@ fn Model.must_wait(self, at: Int) -> Bool {
   }
 }
 
-// Returns the earliest step that can run, or that hasn't yet been found to wait.
+// Returns the earliest step that can run, or that hasn't yet been found to wait. The commit of one
+// that's set back stands for its starting again.
 pub fn Model.next_step(self) -> Int? {
   var held_up = Set<Text>()
   for at, line in @lines {
     if @finished.has(at) or not @reached.has(line.actor) { continue }
+    if @held_back.get(line.actor) is some(rivals) and line.verb is not :abort {
+      if line.verb is :commit and not rivals.any(rival => @is_open(rival)) { return at }
+      continue
+    }
+
     if held_up.has(line.actor) and line.verb is not :abort { continue }
     if not (@waiting.has(at) and @must_wait(at)) { return at }
     held_up.add(line.actor)
@@ -203,11 +212,52 @@ pub fn Model.abort(edit self, name: Str) {
   }
 
   @states[name] = :failed
+  @held_back.retain((other, _) => not is_within(other, name))
 }
+
+pub fn is_below(name: Str, ancestor: Str) -> Bool { name != ancestor and is_within(name, ancestor) }
+
+// Returns the rivals in a cycle with these waiters and holders, in the order that the script begins
+// them. They're the children of the lowest transaction that has all of those below it.
+pub fn Model.rivals(self, parties: [Text]) -> List<Text> {
+  var above = parent_of(parties[0])
+  while not parties.all(party => is_below(party, above)) { above = parent_of(above) }
+
+  var names = List<Text>()
+  for line in @lines {
+    :begin(child, _, _) = line.verb else continue
+    if line.actor == above and parties.any(party => is_within(party, child)) { names.push(child) }
+  }
+
+  names
+}
+
+pub fn Model.setback_count(self, name: Str) -> Int { @setbacks.count(other => other == name) }
+pub fn Model.has_retry(self, name: Str) -> Bool { @setback_count(name) < @retries }
+
+pub fn Model.set_back(edit self, name: Str, rivals: [Text]) {
+  @locks.retain(lock => not is_within(lock.holder, name))
+  @histories[name] = []
+  @states.retain((other, _) => not is_below(other, name))
+  @required.retain(other => not is_below(other, name))
+  @reached.retain(other => not is_below(other, name))
+  @held_back.retain((other, _) => not is_below(other, name))
+  for at, line in @lines {
+    if is_within(line.actor, name) {
+      @finished.swap_remove(at)
+      @waiting.swap_remove(at)
+    }
+  }
+
+  @setbacks.push(name)
+  @held_back[name] = rivals.filter(rival => rival != name)
+}
+
+pub fn Model.start_again(edit self, name: Str) { expect @held_back.swap_remove(name) is not none }
 
 // Returns whether `name` can't commit until `other` has ended, if no open child is discarded.
 fn Model.waits_for(self, name: Str, other: Str) -> Bool {
-  if parent_of(other) == name { return true }
+  if parent_of(other) == name or @held_back.get(name)?.has(other) == true { return true }
   if is_within(name, other) { return false }
   @waiting.any(
     at => @lines[at].actor == name and @blockers(at).any(holder => is_within(holder, other))

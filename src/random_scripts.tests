@@ -152,3 +152,43 @@ pub fn generate_inspections(edit rng: random.Rng) -> List<Line> {
 
   lines
 }
+
+// Makes consignments whose parcels clash again and again, with each other and with outsiders. Some
+// have a child that fails. Their ends come in any order, and a few are missing.
+pub fn generate_clashes(edit rng: random.Rng) -> List<Line> {
+  var lines = List<Line>(), names = List<Text>(), ends = List<Line>()
+  for ship in 0..2 + rng.below(3) {
+    names.push("c{ship}")
+    lines.push(Line { actor: "", verb: :begin("c{ship}", false, none) })
+    for n in 0..rng.below(5) {
+      actor = if n > 1 and rng.below(2) == 0 { copy names[names.size - 1] } else { "c{ship}" }
+      names.push("{actor}/p{n}")
+      lines.push(Line { actor, verb: :begin("{actor}/p{n}", rng.below(3) == 0, none) })
+    }
+  }
+
+  key_count = 2 + rng.below(most_keys - 1)
+  for n in 0..20 + rng.below(30) {
+    actor = copy names[rng.below(names.size)]
+    key = "k{rng.below(key_count)}"
+    match rng.below(20) {
+      0 => {
+        lines.push(Line { actor, verb: :begin("{actor}/f{n}", false, none) })
+        lines.push(Line { actor: "{actor}/f{n}", verb: :check(key, "0") })
+        lines.push(Line { actor: "{actor}/f{n}", verb: :commit })
+      }
+      1..=10 => lines.push(Line { actor, verb: :read(key) })
+      else => lines.push(Line { actor, verb: :write(key, "{n}") })
+    }
+  }
+
+  for actor in names {
+    roll = rng.below(30)
+    if roll > 0 {
+      ends.push(Line { actor, verb: if roll == 1 { :abort } else { :commit } })
+    }
+  }
+
+  rng.shuffle(edit ends)
+  lines + ends
+}

@@ -1,5 +1,5 @@
 import random
-import ./model { Expected, Model, is_within, parent_of }
+import ./model { Expected, Model, is_below, is_within, parent_of }
 import ./random_scripts { Line }
 import ./script as scripts
 
@@ -80,10 +80,19 @@ type Sight =
   | failure_closed   // A step that failed closed a cycle, with the lock that it passed on.
   | inspection_lost  // An optional transaction was given up when no step could run.
   | unended_below    // The same, though it has a commit.
+  | root_set_back
+  | child_set_back
+  | rival_passed_over  // The latest rival had no retry left.
+  | no_retry_left      // None had, though the run has retries.
+  | set_back_within    // A descendant of the one set back was itself waiting to start again.
+  | doom_undone        // A setback took back the failure that had left a parent hopeless.
+  | started_again
+  | failed_while_set_back
 
-// The engine chooses among deadlocks, so the model checks that this is one, and who has to lose it.
-fn check_deadlock(plain: Model, script: Script, cycle: [Link], victim: Str) -> List<Sight> {
-  expect plain.is_deadlocked() and plain.is_open(victim) and not plain.required.has(victim)
+// The engine chooses among deadlocks, so the model checks that this is one. Returns its waiters and
+// holders.
+fn check_cycle(plain: Model, script: Script, cycle: [Link]) -> List<Text> {
+  expect plain.is_deadlocked()
 
   var parties = List<Text>()
   for at, link in cycle {
@@ -96,10 +105,31 @@ fn check_deadlock(plain: Model, script: Script, cycle: [Link], victim: Str) -> L
     parties.append([waiter, holder])
   }
 
+  parties
+}
+
+fn check_setback(edit plain: Model, parties: [Text], name: Str) -> List<Sight> {
+  rivals = plain.rivals(parties)
+  expect rivals.last_where(rival => plain.has_retry(rival)) == name
+
+  parent = parent_of(name)
+  var sights: List<Sight> = [if parent == "" { :root_set_back } else { :child_set_back }]
+  if rivals.last() != name { sights.push(:rival_passed_over) }
+  if plain.held_back.any((other, _) => is_below(other, name)) { sights.push(:set_back_within) }
+  was_hopeless = plain.is_hopeless(parent)
+  plain.set_back(name, rivals)
+  if was_hopeless and not plain.is_hopeless(parent) { sights.push(:doom_undone) }
+  sights
+}
+
+fn check_victim(plain: Model, parties: [Text], victim: Str) -> List<Sight> {
+  expect plain.is_open(victim) and not plain.required.has(victim)
   expect parties.any(party => is_within(party, victim))
   expect plain.victim(parties) == victim
+  expect not plain.rivals(parties).any(rival => plain.has_retry(rival))
 
   var sights: List<Sight> = [:deadlock]
+  if plain.retries > 0 { sights.push(:no_retry_left) }
   possible = plain.possible_victims(parties)
   if possible.last() != victim {
     sights.push(if plain.is_hopeless(victim) { :hopeless_lost } else { :optional_lost })
@@ -148,14 +178,19 @@ fn check_view(plain: Model, line: Line, outcome: Outcome) {
 }
 
 // Runs a random script beside the model, on a random store.
-fn check_against_model(seed: Int, generate: fn(edit random.Rng) -> List<Line>) -> List<Sight> {
+fn check_against_model(
+  seed: Int,
+  generate: fn(edit random.Rng) -> List<Line>,
+  retries: Retries = 0,
+) -> List<Sight> {
   var rng = random.new(seed), sights = List<Sight>()
   lines = generate(edit rng)
   stored = random_scripts.stored_values(edit rng)
   script = scripts.parse(random_scripts.source(lines))
   var saved: List<Text?> = script.keys.map(key => stored.get(key))
-  var run = Run.new(script, saved), plain = Model.new(lines, stored)
+  var run = Run.new(script, saved, retries), plain = Model.new(lines, stored, retries)
   while run.advance() is some(events) {
+    held_back = plain.held_back.keys()
     if events[0] is :stopped(_, :unfinished) {
       if check_standstill(plain, script, events) is some(sight) { sights.push(sight) }
     }
@@ -164,6 +199,8 @@ fn check_against_model(seed: Int, generate: fn(edit random.Rng) -> List<Line>) -
       match event {
         :step(at, outcome) => {
           expect plain.next_step() == at
+          if plain.held_back.has(lines[at].actor) { expect lines[at].verb is :abort }
+
           expect as_expected(outcome) == plain.take_step(at)
           check_view(plain, lines[at], outcome)
           if outcome is :waits(:holder(tx)) { expect plain.blockers(at).has(script.name(tx)) }
@@ -175,14 +212,29 @@ fn check_against_model(seed: Int, generate: fn(edit random.Rng) -> List<Line>) -
           if outcome is :failed(:not_a_number(_)) { sights.push(:not_a_number) }
         }
         :deadlock(cycle) => {
-          :stopped(victim, :deadlock) = events[position + 1] else panic("a deadlock has a victim")
-          sights.append(check_deadlock(plain, script, cycle, script.name(victim)))
+          parties = check_cycle(plain, script, cycle)
+          sights.append(match events[position + 1] {
+            :set_back(tx) => check_setback(edit plain, parties, script.name(tx))
+            :stopped(victim, :deadlock) => check_victim(plain, parties, script.name(victim))
+            else => panic("a deadlock has a loser")
+          })
+
           if events[0] is :step(_, :failed(_)) { sights.push(:failure_closed) }
         }
         :stopped(tx, :parent_committed) => expect plain.states[script.name(tx)] is :failed
         :stopped(tx, _) => plain.abort(script.name(tx))
-        :set_back(_) | :started_again(_) => panic("there are no retries")
+        :set_back(_) => expect events[position - 1] is :deadlock(_)
+        :started_again(tx) => {
+          name = script.name(tx)
+          expect plain.next_step().map(at => lines[at]) == Line { actor: name, verb: :commit }
+          plain.start_again(name)
+          sights.push(:started_again)
+        }
       }
+    }
+
+    if held_back.any(name => plain.states.get(name) == :failed) {
+      sights.push(:failed_while_set_back)
     }
 
     expect not plain.is_deadlocked()
@@ -203,6 +255,7 @@ fn check_against_model(seed: Int, generate: fn(edit random.Rng) -> List<Line>) -
   }
 
   for tx in world + 1..script.transactions.size {
+    expect run.setbacks.count(tx) == plain.setback_count(script.name(tx))
     expect plain.states.get(script.name(tx)) == match run.engine.family.state(tx) {
       :planned => none
       :open => panic("the run is over")
@@ -228,7 +281,9 @@ test "so do a thousand fixed scripts, which reach the rare cases" {
   }
 
   expect counts[:deadlock] > 300
-  expect Sight.all.all(sight => inspection_sights.has(sight) or counts[sight] >= 20)
+  expect Sight.all.all(
+    sight => inspection_sights.has(sight) or retry_sights.has(sight) or counts[sight] >= 20
+  )
 }
 
 const inspection_sights: List<Sight> = [:failure_closed, :inspection_lost, :unended_below]
@@ -242,4 +297,33 @@ test "and so do a thousand that are full of inspections" {
   }
 
   expect inspection_sights.all(sight => counts[sight] >= 20)
+}
+
+test "a random script does what the model does with retries" (seed: u32) {
+  retries = 1 + Int(seed % 3)
+  _ = check_against_model(seed, random_scripts.generate, retries)
+  _ = check_against_model(seed, random_scripts.generate_inspections, retries)
+  _ = check_against_model(seed, random_scripts.generate_clashes, retries)
+}
+
+const retry_sights: List<Sight> = [
+  :root_set_back,
+  :child_set_back,
+  :rival_passed_over,
+  :no_retry_left,
+  :set_back_within,
+  :doom_undone,
+  :started_again,
+  :failed_while_set_back,
+]
+
+test "so do a thousand fixed scripts that are full of clashes" {
+  set_time_limit(120s)
+  var counts = Map<Sight, Int>()
+  for seed in 0..1000 {
+    sights = check_against_model(seed, random_scripts.generate_clashes, 1 + seed % 3 / 2)
+    for sight in sights { counts.increment(sight) }
+  }
+
+  expect retry_sights.all(sight => counts[sight] >= 20)
 }
