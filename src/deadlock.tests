@@ -1,10 +1,12 @@
 import ./schedule { Run }
 import ./script as scripts
+import ./setbacks { Retries }
 
 // Runs steps that are separated by semicolons, and returns who lost a deadlock.
-fn victims(steps: Str) -> Text {
+fn victims(steps: Str, retries: Retries = 0) -> Text {
   script = scripts.parse(steps.replace(";", "\n"))
-  var run = Run.new(script, List<Text?>.filled(script.keys.size, none)), names = List<Text>()
+  var run = Run.new(script, List<Text?>.filled(script.keys.size, none), retries)
+  var names = List<Text>()
   while run.advance() is some(events) {
     for event in events {
       if event is :stopped(tx, :deadlock) { names.push(script.name(tx)) }
@@ -104,6 +106,17 @@ test "a parent that waits to replace its optional child can't commit its way out
   expect victims(
     "{two_roots}; begin a/o optional; read a/o y; begin a/r replaces a/o; commit a; read b x"
   ) == "a/o"
+}
+
+test "a failure in an earlier try doesn't count toward who loses" {
+  // a and b use up their retries against c, and start again.
+  spent = "begin c; write c z 1; {two_roots}; read a z; read c x; read b z; read c y;"
+    + "begin a/p; begin a/q; begin b/r; commit a; commit b; commit c"
+  doomed = "begin a/q/f; abort a/q/f"
+  q_set_back = "write a/p m 1; write a/q n 1; read a/p n; read a/q m"
+  cycle = "read a/p y; read b/r x"
+  expect victims("{spent}; {doomed}; {cycle}", retries: 1) == "a"
+  expect victims("{spent}; {doomed}; {q_set_back}; {cycle}", retries: 1) == "b"
 }
 
 // Returns the rivals in the first deadlock.

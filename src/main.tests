@@ -786,6 +786,110 @@ test "an abort before starting again skips even the steps that had run" with sce
     """)
 }
 
+test "a parent's commit discards an optional child that's set back" with scenarios {
+  expect_with_retries(1, """
+    1: begin s -> ok
+    2: begin s/p optional -> ok
+    3: begin s/o optional -> ok
+    4: write s/p x 1 -> ok
+    5: write s/o y 1 -> ok
+    6: read s/p y -> waits for s/o
+    7: read s/o x -> waits for s/p
+    deadlock: s/o wants x from s/p; s/p wants y from s/o
+    s/o is set back
+    6: read s/p y -> no value
+    9: commit s -> saved
+    s/p failed: it was still open when its parent committed
+    s/o failed: it was still open when its parent committed
+    5: write s/o y 1 -> skipped
+    7: read s/o x -> skipped
+    8: commit s/o -> skipped
+
+    Outcome
+      s: committed
+        p (optional): failed, as it was still open when its parent committed
+        o (optional, set back 1 time): failed, as it was still open when its parent committed
+    """)
+}
+
+test "a rival that's never ended is given up if it's optional, and the other starts again"
+    with scenarios {
+  expect_with_retries(1, """
+    1: begin s -> ok
+    2: begin s/o optional -> ok
+    3: begin s/p -> ok
+    4: write s/o x 1 -> ok
+    5: write s/p y 1 -> ok
+    6: read s/o y -> waits for s/p
+    7: read s/p x -> waits for s/o
+    deadlock: s/p wants x from s/o; s/o wants y from s/p
+    s/p is set back
+    6: read s/o y -> no value
+    9: commit s -> waits for 1 required child
+    s/o failed: it was still open when the script ended
+    s/p starts again
+    5: write s/p y 1 -> ok
+    7: read s/p x -> no value
+    8: commit s/p -> passed to s
+    9: commit s -> saved
+
+    Outcome
+      s: committed
+        o (optional): failed, as it was still open when the script ended
+        p (set back 1 time): committed
+    """)
+}
+
+test "a root that's set back is lost with a rival root that's never ended" with scenarios {
+  expect_with_retries(1, """
+    1: begin a -> ok
+    2: begin b -> ok
+    3: begin b/o optional -> ok
+    4: write a x 1 -> ok
+    5: write b/o y 1 -> ok
+    6: read a y -> waits for b/o
+    7: read b/o x -> waits for a
+    deadlock: b/o wants x from a; a wants y from b/o
+    b is set back
+    6: read a y -> no value
+    a failed: it was still open when the script ended
+    b failed: it was still open when the script ended
+    3: begin b/o optional -> skipped
+    5: write b/o y 1 -> skipped
+    7: read b/o x -> skipped
+    8: commit b/o -> skipped
+    9: commit b -> skipped
+
+    Outcome
+      a: failed, as it was still open when the script ended
+      b (set back 1 time): failed, as it was still open when the script ended
+        o (optional): never began
+    """)
+}
+
+// This needs no model: each consignment's duties are counted from its lines.
+test "a saved consignment adds each duty once, and with enough retries all are saved" (seed: u32)
+    with scenarios {
+  set_time_limit(120s)
+  var rng = random.new(seed), totals = Map<Text, Int>()
+  with_tool(() => {
+    for retries in [1, 1000] {
+      lines = random_scripts.generate_sound(edit rng)
+      printed = run_lines([random_scripts.source(lines)], "run --retries {retries}")
+      if retries == 1000 { expect not printed.contains("failed") }
+      for line in lines {
+        :add(key, amount) = line.verb else continue
+        saves = printed.count(": commit {line.actor.cut('/').0} -> saved")
+        expect saves == 1 or (saves == 0 and retries == 1)
+        if saves == 1 { totals.get_or_insert(key, 0) += amount }
+      }
+
+      listing = totals.map((key, total) => "{key} {total}\n").sorted().join("")
+      expect run_command("show db") == CommandResult { stdout: listing }
+    }
+  })
+}
+
 test "a root can be set back a thousand times, and then it's its rival's turn" with scenarios {
   // Each rival holds a key that b needs, and then wants b's.
   rivals = List.filled_by(1001, n => "begin a{n}\nwrite a{n} k{n} 1").join("\n")

@@ -192,3 +192,38 @@ pub fn generate_clashes(edit rng: random.Rng) -> List<Line> {
   rng.shuffle(edit ends)
   lines + ends
 }
+
+// Makes consignments that have nothing wrong with them. Each of their transactions is required,
+// only reads and adds, and has a commit.
+pub fn generate_sound(edit rng: random.Rng) -> List<Line> {
+  var lines = List<Line>(), running = List<Text>()
+  for n in 0..120 {
+    roll = rng.below(100)
+    if running.is_empty() or roll < 8 {
+      lines.push(Line { actor: "", verb: :begin("c{n}", false, none) })
+      running.push("c{n}")
+      continue
+    }
+
+    at = rng.below(running.size)
+    actor = copy running[at]
+    key = "k{rng.below(4)}"
+    verb: Verb = match roll {
+      8..=24 => {
+        running.push("{actor}/p{n}")
+        :begin("{actor}/p{n}", false, none)
+      }
+      25..=49 => :read(key)
+      50..=84 => :add(key, 1 + rng.below(1000))
+      else => {
+        _ = running.remove(at)
+        :commit
+      }
+    }
+
+    lines.push(Line { actor, verb })
+  }
+
+  rng.shuffle(edit running)
+  lines + running.map(actor => Line { actor, verb: :commit })
+}
