@@ -249,20 +249,25 @@ pub fn Engine.abort(edit self, tx: Id) -> Ending {
 
 // Removes the versions and locks of the transaction and all its descendants, but leaves it open.
 pub fn Engine.set_back(edit self, tx: Id) -> Ending {
-  // Their versions and read locks are all gone, and everyone else's are as they were.
-  claim removes_only(old @records, @records, tx, (old @family).span(tx).end)
+  claim @has_set_back(old self, tx)
   claim result.published.is_empty() and result.names_each_change(old @records, @records)
   claim @keeps_committed(old self)
-
-  // Nobody fails, and its descendants haven't begun.
-  claim @family.has_tree_of(old @family) and every other in 0..@family.size() {
-    @family.state(other)
-      == if tx < other < @family.span(tx).end { :planned } else { (old @family).state(other) }
-  }
 
   ending = @release_family(tx)
   @family.set_back(tx)
   ending
+}
+
+// The versions and read locks of `tx` and its descendants are all gone, and everyone else's are as
+// they were. Its descendants haven't begun, and nobody else's state has changed.
+pub spec fn Engine.has_set_back(self, before: Engine, tx: Id) -> Bool {
+  tx < before.family.size()
+    and @family.has_tree_of(before.family)
+    and removes_only(before.records, @records, tx, before.family.span(tx).end)
+    and every other in 0..@family.size() {
+      is_descendant = tx < other < before.family.span(tx).end
+      @family.state(other) == if is_descendant { :planned } else { before.family.state(other) }
+    }
 }
 
 fn Engine.release_family(edit self, tx: Id) -> Ending {
@@ -275,6 +280,9 @@ fn Engine.release_family(edit self, tx: Id) -> Ending {
   var ending = Ending {}
   for member in reverse tx..@family.span(tx).end {
     invariant every other in member..@family.span(tx).end { @held[other].is_empty() }
+    invariant ending.names_each_change(old @records, @records)
+    invariant member <= tx or identical(@held[tx], (old @held)[tx])
+    invariant member > tx or every key in (old @held)[tx] { ending.freed.has(key) }
 
     ending.freed.append(@held[member].keys())
     @release(member)

@@ -266,8 +266,16 @@ fn Run.start_waiting(edit self, at: StepId, obstacle: Obstacle) {
   }
 }
 
-fn Run.break_deadlock(edit self, take cycle: List<Link>) {
+fn Run.break_deadlock(edit self, cycle: [Link]) {
   claim @is_quiet_since(old self) and not @events.is_empty()
+
+  // While a rival has a retry left, all that happens to the engine is that one such is set back.
+  spec all_rivals = deadlock.rivals((old @engine).family, old @script, cycle)
+  claim if (any rival in all_rivals { (old @setbacks).has_retry(rival) }) {
+    any rival in all_rivals {
+      (old @setbacks).has_retry(rival) and @engine.has_set_back(old @engine, rival)
+    }
+  }
 
   @events.push(:deadlock(cycle))
   rivals = deadlock.rivals(@engine.family, @script, cycle)
@@ -281,6 +289,7 @@ fn Run.break_deadlock(edit self, take cycle: List<Link>) {
 // Takes the transaction back to just after its `begin`, and holds it there.
 fn Run.set_back(edit self, tx: Id, rivals: [Id]) {
   proved require @setbacks.has_retry(tx)
+  claim @engine.has_set_back(old @engine, tx)
   claim @is_quiet_since(old self) and not @events.is_empty()
 
   @events.push(:set_back(tx))

@@ -38,6 +38,7 @@ pub fn Setbacks.choose(self, script: Script, rivals: [Id]) -> Id? {
 // Counts a setback of `tx`, which then waits for the other rivals.
 pub fn Setbacks.add(edit self, tx: Id, rivals: [Id]) {
   proved require @has_retry(tx)
+  claim every other: Id { @count(other) == (old self).count(other) + Int(other == tx) }
 
   @counts[tx] = @count(tx) + 1
   others = rivals.filter(rival => rival != tx)
