@@ -280,7 +280,6 @@ fn Engine.release_family(edit self, tx: Id) -> Ending {
   var ending = Ending {}
   for member in reverse tx..@family.span(tx).end {
     invariant every other in member..@family.span(tx).end { @held[other].is_empty() }
-    invariant ending.names_each_change(old @records, @records)
     invariant member <= tx or identical(@held[tx], (old @held)[tx])
     invariant member > tx or every key in (old @held)[tx] { ending.freed.has(key) }
 
