@@ -33,6 +33,7 @@
 - Cycles are broken one at a time, so one wait can cost several victims, and an optional child can be lost for nothing. In `begin a; begin b; write a x 1; write b y 1; begin a/o optional; read a/o y; read a y; read b x`, a/o is aborted and then so is b, though losing b alone would have done.
 - A cycle is a deadlock even if a later commit would have ended it. In `begin a; begin b; begin a/o optional; begin b/p optional; write a x 1; write b/p y 1; read a/o y; read b/p x; commit a`, b/p is aborted, though `commit a` would have freed it.
 - A failed check's lock goes with the parent that has it, if that parent loses a deadlock. In `begin a; begin b; begin a/o optional; begin a/o/c; check a/o/c x 1; write b y 1; read a/o y; write b x 1; commit a/o; commit b; commit a`, b changes x, and a is saved without a/o. Rule 7 allows that, since a/o was lost to the deadlock and not to the check.
+- N may have a sign or leading zeros, like an amount. If `--retries` is given twice, only the last is read.
 - The roots that are left open at the end are aborted together, so no waiting step runs because of that.
 - Commits are saved in batches, each before its lines are printed. After a crash, a failed save or lost output, the store has the run's first few root commits: all that were printed, and perhaps more.
 - Commands on one store take turns. A `run` waits for any other command, and a `show` waits for a `run`.

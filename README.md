@@ -1,6 +1,6 @@
 # Clearance in Parallel Parts
 
-A storage engine for nested transactions. A script opens trees of transactions and interleaves their steps. Children inherit their ancestors' locks, and pass their versions and locks to their parent when they commit. The engine breaks deadlocks, prints the outcome tree, and saves only what roots commit.
+A storage engine for nested transactions. A script opens trees of transactions and interleaves their steps. Children inherit their ancestors' locks, and pass their versions and locks to their parent when they commit. The engine breaks deadlocks, can try their losers again, prints the outcome tree, and saves only what roots commit.
 
 ## Running it
 
@@ -8,7 +8,7 @@ A storage engine for nested transactions. A script opens trees of transactions a
     out/clearance run data examples/consignment.txt
     out/clearance show data
 
-`run STORE SCRIPT` runs a script, or standard input for `-`, and makes the folder STORE if it's missing. `show STORE` lists the committed keys and values. The run above prints each step with its line number, in the order that they happen:
+`run [--retries N] STORE SCRIPT` runs a script, or standard input for `-`, and makes the folder STORE if it's missing. `show STORE` lists the committed keys and values. The run above prints each step with its line number, in the order that they happen:
 
     2: begin ship -> ok
     3: begin ship/books -> ok
@@ -63,7 +63,30 @@ When no step can run, the engine looks for open transactions that have no `commi
 
 When a child fails at its own `check`, `add` or `commit`, its read locks pass to its parent, so that what it found stays true while the parent acts on it. They include the lock of the step that failed, and those that it had from its own children. Its writes and write locks go, as does all that its open descendants hold. A child that's aborted by the script, loses a deadlock or is discarded passes on nothing.
 
-A deadlock needn't be between two waiters. If a parcel of `east` waits for a lock that `west` holds, and a parcel of `west` for one that `east` holds, neither root can finish. The engine prints the cycle as it forms, and gives up an optional child rather than a root where the cycle has one. It doesn't look ahead in the script, so a cycle counts even if a later `abort`, or a commit that discards an optional child, would have ended it.
+A deadlock needn't be between two waiters. If a parcel of `east` waits for a lock that `west` holds, and a parcel of `west` for one that `east` holds, neither root can finish. The engine prints the cycle as it forms. With no retry left, it gives up an optional child rather than a root where the cycle has one. It doesn't look ahead in the script, so a cycle counts even if a later `abort`, or a commit that discards an optional child, would have ended it.
+
+## Retries
+
+With `--retries N`, a deadlock's loser is tried again. N is from 0 to 1000, and is 0 if it's left out.
+
+A cycle's *rivals* are the roots that it runs through, or if it lies within one root, the siblings whose families it runs through. Of those that have been set back fewer than N times, the one that begins latest in the script is set back, and nobody fails. If there's none, someone fails as above. Nothing but a deadlock brings a retry.
+
+    7: add s/p duty 30 -> waits for s/q
+    8: add s/q duty 12 -> waits for s/p
+    deadlock: s/q wants duty from s/p; s/p wants duty from s/q
+    s/q is set back
+    7: add s/p duty 30 -> "30"
+    10: commit s -> waits for 2 required children
+    11: commit s/p -> passed to s
+    s/q starts again
+    6: read s/q duty -> "30"
+    8: add s/q duty 12 -> "42"
+    9: commit s/q -> passed to s
+    10: commit s -> saved
+
+One that's set back loses all its own and its descendants' work and locks, and its descendants are as if they had never begun. It's still open, so its parent's commit waits for it if it's required, and discards it if it's optional. Its own `abort` still runs. If it fails before it starts again, its family's steps are skipped, even those that had run.
+
+It starts again once the cycle's other rivals have committed or failed, and takes its turn for that on the line of its own `commit`. So it never does if it has no `commit`, or if a rival is a root that the script never ends. Its steps and its descendants' then run afresh. The outcome tree gives the fate of each transaction's last try, with a note such as `set back 2 times`.
 
 ## How sure it is
 
@@ -73,6 +96,7 @@ A deadlock needn't be between two waiters. If a parcel of `east` waits for a loc
 - A commit gives the parent all of the transaction's versions and read locks, and none of an open child's. The parent's own version of a key only goes if the child's takes its place, and everyone else's are left as they were.
 - A plain abort removes every version and read lock of the transaction and its descendants, and leaves all others as they were.
 - The abort that follows a child's failed step gives the parent that child's read locks. It removes every version and every other lock of the child and its descendants, and leaves all others as they were.
+- If one of a cycle's rivals has a retry left, breaking that deadlock sets such a rival back, and fails nobody. That removes every version and read lock of the rival and its descendants, and leaves all others as they were. Finding the rivals and counting their setbacks is only tested.
 - Only open transactions hold locks, apart from the store itself.
 - Committed values only change at a root's commit. That step's outcome carries just that root's writes, and they're the new values.
 - A step's line and its writes go into the same batch. A batch's writes, in order, turn the committed values before it into those after it.
@@ -85,6 +109,7 @@ These proofs take the tree and the keys as they're given them, and end where a r
 - The one-at-a-time order of rule 4 in NOTES.md. After each step of a random script, all that its transaction has seen is replayed in that order. So is what a child had read when it failed at a step, which has to be true still when its root is saved (rule 7).
 - That the right optional transaction is given up when no step can run, and that no root is left open if only optional work is never ended.
 - That every deadlock is found, none is invented, and the right transaction loses. The model checks each cycle and works out its victim, but accepts any cycle where there are several. It also checks that a root which could still commit only loses one that no commits could have ended, and that a script which ends all that it begins leaves nobody waiting.
+- That the right rival is set back, when it starts again, which steps are then taken or skipped, and that waiting to start again makes no deadlock. Random scripts are compared with the model, with and without retries. Apart from the model, random sound consignments have to add each duty just once if they're saved, and all be saved with 1000 retries.
 - Replaying the log, checkpoints, that a root reported as saved survives, and that none is saved in part. A simulation tries kills, power cuts and disk failures, during saves, checkpoints and recovery, two commands at once, and a folder that's swapped for a backup during a run. Its checkpoints are made small.
 - That a damaged store is refused, and left as it was. Each file of a small store is removed, and cut and changed at every byte that's in use. NOTES.md has the exceptions.
 
@@ -93,6 +118,8 @@ These proofs take the tree and the keys as they're given them, and end where a r
 ## Size
 
 The data and the script are held in memory. On a four-core machine, 200,000 roots (1.2 million steps) take about a second, and so do 200,000 transactions who wait for one key, or in one chain, or as the parcels of a few consignments. Each batch, of about 256 KB of output, costs three syncs: one for the log, and two to note its number.
+
+A retry costs about as much as the steps that it takes again, and prints them again. 100,000 roots that are each set back once, and their 100,000 rivals, take under a second. A root with 10,000 parcels that's set back 1000 times takes 5 s, and prints 1 GB.
 
 A very large root takes about eight times the size of its values in memory: 8 GB for 1 GB of values, and 18 GB for 2.3 GB. One with 3 million short writes takes 4 s and 1.7 GB.
 
