@@ -1,7 +1,8 @@
 # Notes
 
 ## Open questions
-- **Should a root that's set back be lost with a rival that the script never ends?** It is, as it can't start again until the rival has ended, and the roots that are left open are aborted together. So a retry can lose a root that would have been saved without one. In `begin a; begin b; begin b/o optional; write a x 1; write b/o y 1; read a y; read b/o x; commit b/o; commit b`, b is saved without b/o if there are no retries, and isn't saved with `--retries 1`. That's taken to be a wait for an unended root, like a wait for its lock, and not a deadlock under rule 11.
+- **May a total lock keys that have no value yet?** It does, though its ticket only locks those that have one, since that would break rule 4. In `begin a; begin b; total a n:; total b n:; write a n:1 1; write b n:2 1; commit a; commit b`, both would find 0 and both be saved, which can't happen one at a time. So a new key waits for a total of its prefix, and a total waits for a new key that isn't committed. The engine can't tell who will commit first, so they wait even where the order would have turned out harmless.
+- **Should a total wait for a new key of its own open child?** It does, as a `read` would, so a consignment's total includes a parcel that has added its duty but not yet committed. Rule 4 would also allow leaving that parcel out.
 
 ## Rules that must always hold
 1. A child's writes reach its siblings only after it commits to their parent, and reach outsiders only when the root commits.
@@ -10,12 +11,14 @@
 4. What commits is what would have happened had the committed transactions run one at a time, in the order that they committed, with the failed ones left out. A parent's own steps keep their places among its children's commits. At each of its steps, even a transaction that fails has only seen what it would have seen running alone, after the work that its ancestors and the store had by then. No child waits for its own ancestor's lock.
 5. Nobody is left waiting in a deadlock, and nobody is aborted for one that isn't there. There's a deadlock when the waits can't all end unless some open transaction's work is lost, by an abort or by being discarded. A root that could still commit only fails for one that no commits could have ended, though any deadlock may set it back.
 6. A root that was reported as committed survives a crash or a power cut. No root is ever saved in part, and nothing else is saved.
-7. No root is saved on the strength of a failed `check` or `add` whose cause another root has since changed.
+7. No root is saved on the strength of a failed `check`, `add` or `total` whose cause another root has since changed.
 8. If a script ends every transaction but optional ones and their descendants, no root is left open at its end.
 9. Nothing that a failed child wrote is ever read afterwards or saved, and a root with no `commit` is never saved.
 10. Nothing from an earlier try is ever read afterwards or saved, so no duty is added twice.
 11. Nobody fails for a deadlock while one of its rivals has a retry left, and waiting to start again never makes a deadlock of its own.
 12. With no retries, nobody is set back, and every answer is as it is without `--retries`.
+13. A total changes no value.
+14. A total counts each key once, however often it waits or its transaction is set back.
 
 ## Other rules
 - A name is used once in a script, and no step of a transaction may come after its own `commit` or `abort`. Its children's steps may.
@@ -23,11 +26,15 @@
 - A parent whose required child has failed stays open and can go on working, but its commit fails.
 - The steps of a transaction that has failed or never began are skipped, and printed as such.
 - `add` fails its transaction if the value isn't a 64-bit whole number, or the sum wouldn't be.
+- A total covers the keys under its prefix that were stored when the run began, or that the script has a `write` or an `add` for, as no other can have a value. It waits wherever a `read` of one would. It locks those that have no value last, once it has nothing to wait for, so a total that's still waiting holds up no new key.
+- A waiting total only goes on once the key that it wants is free. It then starts from the first key again, so it counts a key that's new since, and waits again for one that its own child has written since.
+- A total that fails has taken all its locks, even those after the value that it failed at, and a child passes them all to its parent.
 - Only an optional child of the same parent can be replaced. Several siblings may replace the same one, and a replacement that's optional can be replaced in turn.
 - A reader doesn't queue behind a writer who is waiting.
 - A cycle's rivals are the roots that it runs through, or within one root, the siblings whose families it runs through. Of those that have been set back fewer than `--retries` times in this run, the one whose `begin` is latest in the script is set back, even if it has no `commit` or a required child of it has failed.
 - One that's set back stays open, but loses all its own and its descendants' work and locks, and passes on nothing. Its descendants are as if they had never begun, apart from their counts of setbacks, so their failures no longer count toward who loses a later deadlock.
 - It starts again on the line of its own `commit`, once the cycle's other rivals have committed or failed. Until then only its own `abort` runs. If it fails or is discarded first, all the steps that were to be taken again are skipped.
+- A root that's set back is lost with a rival root that the script never ends, as it never starts again. That's a wait for an unended root, and not a deadlock under rule 11. So a retry can lose a root that would have been saved without one. In `begin a; begin b; begin b/o optional; write a x 1; write b/o y 1; read a y; read b/o x; commit b/o; commit b`, b is saved without b/o if there are no retries, and isn't saved with `--retries 1`.
 - If no rival has a retry left, a deadlock's victim is the nearest optional transaction at or above a waiter or holder in the cycle, or else its root. It fails, and is only tried again if an ancestor is later set back.
 - Of those, work that can't commit anyway loses first, or else optional work, or else a whole root. Within work that can't commit, an optional child goes before a root. Among equals, it's the one whose `begin` is latest in the script.
 - Cycles are broken one at a time, so one wait can cost several victims, and an optional child can be lost for nothing. In `begin a; begin b; write a x 1; write b y 1; begin a/o optional; read a/o y; read a y; read b x`, a/o is aborted and then so is b, though losing b alone would have done.
