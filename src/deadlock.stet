@@ -13,7 +13,7 @@ import ./script { Script, StepId }
 import ./waits { Waits }
 
 // One wait in a deadlock.
-pub data Link { step: StepId, holder: Id }
+pub data Link { step: StepId, key: KeyId, holder: Id }
 
 // Returns a deadlock that `tx` has closed by starting to wait.
 pub fn after_wait(
@@ -112,7 +112,8 @@ fn explore(
     sibling = engine.family.sibling_containing(head, holder) else continue
     if not is_new_lead(waits, reached_by, sibling) { continue }
     step = waits.first(head, request) else panic("someone in the family made the request")
-    reached_by[sibling] = Edge { from: head, link: Link { step, holder: holder.id } }
+    link = Link { step, key: request.key, holder: holder.id }
+    reached_by[sibling] = Edge { from: head, link }
   }
 }
 

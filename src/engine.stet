@@ -76,6 +76,12 @@ pub fn Engine.blockers(self, tx: Id, request: Request) -> List<Span> {
   @records[request.key].blockers(@family.span(tx), request.mode)
 }
 
+// Returns the first of the `blockers`, for a lock that `tx` isn't allowed.
+pub fn Engine.first_blocker(self, tx: Id, request: Request) -> Id {
+  holder = @records[request.key].first_blocker(@family.span(tx), request.mode)
+  holder?.id else panic("a lock is only refused for a holder")
+}
+
 pub fn Engine.begin(edit self, tx: Id) { @family.begin(tx) }
 
 pub fn Engine.read(edit self, tx: Id, key: KeyId) -> Text? {

@@ -46,8 +46,7 @@ fn obstacle_text(script: Script, obstacle: Obstacle) -> Text {
 
 fn link_text(script: Script, link: Link) -> Text {
   step = script.steps[link.step]
-  request = step.request() else panic("a link is a wait for a lock")
-  "{script.name(step.tx)} wants {script.keys[request.key]} from {script.name(link.holder)}"
+  "{script.name(step.tx)} wants {script.keys[link.key]} from {script.name(link.holder)}"
 }
 
 fn cause_text(script: Script, cause: Cause) -> Text {

@@ -55,6 +55,7 @@ data Progress {
   next: StepId? = none,        // The step that it has got to.
   is_abort_due: Bool = false,  // An abort doesn't queue behind a step that's waiting.
   waiting: StepId? = none,
+  wanted: Request? = none,  // The lock that the waiting step is queued for.
 }
 
 // The script never ends `tx`, so while that's open, the optional `unit` at or above it can't
@@ -206,24 +207,37 @@ fn Run.attempt(edit self, at: StepId) {
   step = @script.steps[at]
   was_waiting = @progress[step.tx].waiting == at
   if @obstacle(at) is some(obstacle) {
-    if not was_waiting { @start_waiting(at, obstacle) }
+    if not was_waiting { @start_waiting(at, obstacle, step.request()) }
     return
   }
 
   if was_waiting { @stop_waiting(step.tx) }
   outcome = if @engine.family.is_open(step.tx) { @perform(at) } else { Outcome.skipped }
-  if outcome is :failed(cause) { @fail_transaction(step.tx, cause) }
+  holder = @finish(at, outcome)
+  request = step.request() else return
+  @note_grant(step.tx, request)
+  @break_deadlocks_after_grant(holder, request.key)
+}
+
+// Reports the step, and fails its transaction if it failed. Returns who has its locks, as one that
+// failed leaves them with the parent, where they can close a cycle too.
+fn Run.finish(edit self, at: StepId, take outcome: Outcome) -> Id {
+  tx = @script.steps[at].tx
+  holder = if outcome is :failed(_) { @engine.family.parent(tx) } else { tx }
+  if outcome is :failed(cause) { @fail_transaction(tx, cause) }
   @events.insert(0, :step(at, outcome))  // The step is reported ahead of what it causes.
   @move_past(at)
+  holder
+}
 
-  request = step.request() else return
+fn Run.note_grant(edit self, tx: Id, request: Request) {
   @offer_lock(request.key)
-  @hints.note_grant(@engine, step.tx, request)
+  @hints.note_grant(@engine, tx, request)
+}
 
-  // A step that failed has left its lock with the parent, where it can close a cycle too.
-  holder = if outcome is :failed(_) { @engine.family.parent(step.tx) } else { step.tx }
+fn Run.break_deadlocks_after_grant(edit self, holder: Id, key: KeyId) {
   while @engine.family.is_open(holder)
-      and deadlock.after_grant(@engine, @waits, edit @hints, holder, request.key) is some(cycle) {
+      and deadlock.after_grant(@engine, @waits, edit @hints, holder, key) is some(cycle) {
     @break_deadlock(cycle)
   }
 }
@@ -235,8 +249,7 @@ fn Run.obstacle(self, at: StepId) -> Obstacle? {
   if not family.is_open(step.tx) { return none }
 
   if step.request() is some(request) and not @engine.allows(step.tx, request) {
-    holder = @engine.records[request.key].first_blocker(family.span(step.tx), request.mode)
-    return :holder(holder?.id else panic("a lock is only refused for a holder"))
+    return :holder(@engine.first_blocker(step.tx, request))
   }
 
   if step.action is :begin(child) and @script.transactions[child].replaces is some(original) {
@@ -251,13 +264,14 @@ fn Run.obstacle(self, at: StepId) -> Obstacle? {
   none
 }
 
-fn Run.start_waiting(edit self, at: StepId, obstacle: Obstacle) {
+fn Run.start_waiting(edit self, at: StepId, obstacle: Obstacle, wanted: Request?) {
   claim @is_quiet_since(old self) and not @events.is_empty()
 
   step = @script.steps[at]
   @events.push(:step(at, :waits(obstacle)))
   @progress[step.tx].waiting = at
-  request = step.request() else return
+  @progress[step.tx].wanted = wanted
+  request = wanted else return
   @waits.add(@engine.family, step.tx, request, at)
   @hints.note_wait(@engine, @waits, step.tx, request)
   while @progress[step.tx].waiting == at
@@ -321,7 +335,7 @@ fn Run.resume(edit self, tx: Id) {
 // Takes the transaction's waiting step, if it has one, out of the queue for its lock.
 fn Run.stop_waiting(edit self, tx: Id) {
   at = @progress[tx].waiting.take() else return
-  request = @script.steps[at].request() else return
+  request = @progress[tx].wanted.take() else return
   @waits.remove(@engine.family, tx, request, at)
   @offer_lock(request.key)
 }
