@@ -101,6 +101,20 @@ pub fn Engine.read(edit self, tx: Id, key: KeyId) -> Text? {
   @records[key].read(@family.span(tx))
 }
 
+// Reads all of the keys, none of which may need a wait.
+pub fn Engine.read_all(edit self, tx: Id, keys: [KeyId]) -> List<Text?> {
+  var values = List<Text?>()
+  for key in keys {
+    if not @allows(tx, Request { key, mode: :reading }) {
+      panic("the reader has waited for each key")
+    }
+
+    values.push(@read(tx, key))
+  }
+
+  values
+}
+
 pub fn Engine.write(edit self, tx: Id, key: KeyId, take value: Text?) {
   require tx != world, @family.is_open(tx)
   proved require @is_free_for(tx, key, :writing)

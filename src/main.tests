@@ -916,6 +916,154 @@ test "retries that aren't a whole number from 0 to 1000 exit with 2, and change 
   })
 }
 
+test "a total adds up the keys under its prefix, and one that equals it" with scenarios {
+  with_tool(() => expect_transcript("""
+    1: begin s -> ok
+    2: begin s/p -> ok
+    3: begin s/q -> ok
+    4: total s fee: -> "0"
+    5: add s/p duty:s:9 30 -> "30"
+    6: add s/q duty:s:10 12 -> "12"
+    7: write s/q duty:t -5 -> ok
+    8: write s/p duty 100 -> ok
+    9: commit s/q -> passed to s
+    10: commit s/p -> passed to s
+    11: total s duty:s: -> "42"
+    12: total s duty: -> "37"
+    13: total s duty -> "137"
+    14: commit s -> saved
+
+    Outcome
+      s: committed
+        p: committed
+        q: committed
+    """))
+}
+
+test "a total fails at the first value that isn't a number" with scenarios {
+  with_tool(() => expect_transcript("""
+    1: begin z -> ok
+    2: write z fee:1 7 -> ok
+    3: write z fee:2 waived -> ok
+    4: write z fee:3 unknown -> ok
+    5: commit z -> saved
+    6: begin s -> ok
+    7: begin s/o optional -> ok
+    8: total s/o fee: -> failed: fee:2 isn't a 64-bit whole number
+    9: commit s/o -> skipped
+    10: begin s/h replaces s/o -> ok
+    11: write s/h note add up by hand -> ok
+    12: commit s/h -> passed to s
+    13: commit s -> saved
+
+    Outcome
+      z: committed
+      s: committed
+        o (optional): failed, as fee:2 isn't a 64-bit whole number
+        h (replaces o): committed
+    """))
+}
+
+test "a total fails if its running sum overflows" with scenarios {
+  with_tool(() => expect_transcript("""
+    1: begin a -> ok
+    2: write a n:1 9223372036854775806 -> ok
+    3: write a n:2 1 -> ok
+    4: total a n: -> "9223372036854775807"
+    5: write a n:3 1 -> ok
+    6: write a n:4 -9 -> ok
+    7: total a n: -> failed: the total of n: would overflow
+    8: commit a -> skipped
+
+    Outcome
+      a: failed, as the total of n: would overflow
+    """))
+}
+
+test "two roots can't each add a key that the other's total left out" with scenarios {
+  with_tool(() => expect_transcript("""
+    1: begin a -> ok
+    2: begin b -> ok
+    3: total a n: -> "0"
+    4: total b n: -> "0"
+    5: write a n:1 1 -> waits for b
+    6: write b n:2 1 -> waits for a
+    deadlock: b wants n:2 from a; a wants n:1 from b
+    b failed: it lost a deadlock
+    5: write a n:1 1 -> ok
+    6: write b n:2 1 -> skipped
+    7: commit a -> saved
+    8: commit b -> skipped
+
+    Outcome
+      a: committed
+      b: failed, as it lost a deadlock
+    """))
+}
+
+test "a total waits for new keys, and holds none up until it has added" with scenarios {
+  with_tool(() => expect_transcript("""
+    1: begin a -> ok
+    2: begin b -> ok
+    3: begin audit -> ok
+    4: add a n:2 30 -> "30"
+    5: total audit n: -> waits for a
+    6: add b n:1 12 -> "12"
+    7: commit a -> saved
+    5: total audit n: -> waits for b
+    8: commit b -> saved
+    5: total audit n: -> "42"
+    9: commit audit -> saved
+
+    Outcome
+      a: committed
+      b: committed
+      audit: committed
+    """))
+}
+
+test "a total waits again for a key that its own child has written since" with scenarios {
+  with_tool(() => expect_transcript("""
+    1: begin a -> ok
+    2: begin a/p optional -> ok
+    3: begin b -> ok
+    4: write a n:1 1 -> ok
+    5: write b n:2 10 -> ok
+    6: total a n: -> waits for b
+    7: write a/p n:1 500 -> ok
+    8: commit b -> saved
+    6: total a n: -> waits for a/p
+    9: abort a/p -> ok
+    6: total a n: -> "11"
+    10: commit a -> saved
+
+    Outcome
+      a: committed
+        p (optional): failed, as the script aborted it
+      b: committed
+    """))
+}
+
+test "a failed total leaves all its locks with the parent" with scenarios {
+  with_tool(() => expect_transcript("""
+    1: begin a -> ok
+    2: begin a/o optional -> ok
+    3: begin b -> ok
+    4: write a/o n:1 9223372036854775807 -> ok
+    5: write a/o n:3 1 -> ok
+    6: total a/o n: -> failed: the total of n: would overflow
+    7: write b n:2 -1 -> waits for a
+    9: commit a -> saved
+    7: write b n:2 -1 -> ok
+    8: commit b -> saved
+
+    Outcome
+      a: committed
+        o (optional): failed, as the total of n: would overflow
+      b: committed
+    """))
+}
+
 test "two commands at once act as if one ran after the other" with scenarios {
   commands = ["run db one.txt", "show db"]
   (first, second) = (commands[each(0..2)], commands[each(0..2)])

@@ -55,6 +55,7 @@ fn cause_text(script: Script, cause: Cause) -> Text {
     :check_failed(key, found) => "a check of {script.keys[key]} found {value_text(found)}"
     :not_a_number(key) => "{script.keys[key]} isn't a 64-bit whole number"
     :overflow(key) => "{script.keys[key]} would overflow"
+    :total_overflow(prefix) => "the total of {prefix} would overflow"
     :child_failed(child) => "its required child {script.name(child)} failed"
     :deadlock => "it lost a deadlock"
     :parent_committed => "it was still open when its parent committed"

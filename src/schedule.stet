@@ -9,6 +9,7 @@ import ./hints { Hints }
 import ./record { Mode }
 import ./script { Access, Script, Step, StepId }
 import ./setbacks { Retries, Setbacks }
+import ./totals { Totals }
 import ./waits { Waits }
 
 // Why a transaction failed.
@@ -17,6 +18,7 @@ pub type Cause =
   | check_failed(KeyId, found: Text?)
   | not_a_number(KeyId)
   | overflow(KeyId)
+  | total_overflow(prefix: Text)
   | child_failed(Id)
   | deadlock
   | parent_committed
@@ -25,7 +27,8 @@ pub type Cause =
 // Returns whether a step failed for what its transaction, or a child of that, had found.
 fn Cause.is_finding(self) -> Bool {
   match self {
-    :check_failed(_, _) | :not_a_number(_) | :overflow(_) | :child_failed(_) => true
+    :check_failed(_, _) | :not_a_number(_) | :overflow(_) | :total_overflow(_) => true
+    :child_failed(_) => true
     :aborted | :deadlock | :parent_committed | :unfinished => false
   }
 }
@@ -71,6 +74,7 @@ pub type Run {
   pub readonly setbacks: Setbacks,
   waits: Waits,
   hints: Hints,
+  totals: Totals,
   progress: List<Progress>,
   following: List<StepId?>,  // For each step, its transaction's next one.
   ready: Heap<StepId>,       // Steps worth trying, which include the earliest that can run.
@@ -93,6 +97,7 @@ pub fn Run.new(script: Script, take values: List<Text?>, retries: Retries = 0) -
 
   var run = Run {
     script,
+    totals: Totals.new(script, values),
     engine: Engine.new(script.transactions.map(transaction => transaction.member), values),
     causes: Map(),
     setbacks: Setbacks.new(retries),
@@ -205,6 +210,11 @@ fn Run.attempt(edit self, at: StepId) {
   claim if @events.is_empty() { identical(@engine, old @engine) }
 
   step = @script.steps[at]
+  if step.action is :total(prefix) and @engine.family.is_open(step.tx) {
+    @attempt_total(at, prefix)
+    return
+  }
+
   was_waiting = @progress[step.tx].waiting == at
   if @obstacle(at) is some(obstacle) {
     if not was_waiting { @start_waiting(at, obstacle, step.request()) }
@@ -217,6 +227,26 @@ fn Run.attempt(edit self, at: StepId) {
   request = step.request() else return
   @note_grant(step.tx, request)
   @break_deadlocks_after_grant(holder, request.key)
+}
+
+// Takes the total's locks until it has to wait, or else adds up.
+fn Run.attempt_total(edit self, at: StepId, prefix: Str) {
+  tx = @script.steps[at].tx
+  if @progress[tx].wanted is some(request) and not @engine.allows(tx, request) { return }
+
+  @stop_waiting(tx)
+  attempt = @totals.take_locks(edit @engine, tx, prefix)
+  if attempt.wanted is some(request) {
+    for key in attempt.locked { @note_grant(tx, Request { key, mode: :reading }) }
+    @start_waiting(at, :holder(@engine.first_blocker(tx, request)), request)
+    for key in attempt.locked { @break_deadlocks_after_grant(tx, key) }
+    return
+  }
+
+  keys = copy @totals.covered(prefix)
+  holder = @finish(at, @perform(at))
+  for key in keys { @note_grant(tx, Request { key, mode: :reading }) }
+  for key in keys { @break_deadlocks_after_grant(holder, key) }
 }
 
 // Reports the step, and fails its transaction if it failed. Returns who has its locks, as one that
@@ -357,6 +387,7 @@ spec fn is_safe(engine: Engine, step: Step) -> Bool {
     :commit =>
       engine.family.awaited_count(step.tx) == 0 or engine.family.failed_child(step.tx) is not none
     :begin(_) | :abort => true
+    :total(_) => true  // `Engine.read_all` checks each of its locks.
   }
 }
 
@@ -381,6 +412,7 @@ fn Run.perform(edit self, at: StepId) -> Outcome {
       @note_if_unended(child)
     }
     :access(key, access) => return @access(step.tx, key, access)
+    :total(prefix) => return @total(step.tx, prefix)
     :abort => return :failed(:aborted)
     :commit => {
       if @engine.family.failed_child(step.tx) is some(child) {
@@ -426,6 +458,15 @@ fn Run.access(edit self, tx: Id, key: KeyId, access: Access) -> Outcome {
   }
 
   :done
+}
+
+fn Run.total(edit self, tx: Id, prefix: Str) -> Outcome {
+  keys = @totals.covered(prefix)
+  match totals.add_up(@engine.read_all(tx, keys)) {
+    :number(sum) => :value("{sum}")
+    :not_a_number(at) => :failed(:not_a_number(keys[at]))
+    :overflow => :failed(:total_overflow(prefix))
+  }
 }
 
 fn Run.stop(edit self, tx: Id, cause: Cause) {

@@ -58,7 +58,7 @@ fn as_expected(outcome: Outcome) -> Expected {
     :failed(:aborted) => :failed(:aborted)
     :failed(:check_failed(_, found)) => :failed(:check_failed(found))
     :failed(:not_a_number(_)) => :failed(:not_a_number)
-    :failed(:overflow(_)) => :failed(:overflow)
+    :failed(:overflow(_) | :total_overflow(_)) => :failed(:overflow)
     :failed(:child_failed(_)) => :failed(:child_failed)
     :failed(:deadlock | :parent_committed | :unfinished) => panic("no step fails for that")
     :not_needed => :not_needed

@@ -12,7 +12,7 @@ pub fn Access.mode(self) -> Mode {
   }
 }
 
-pub type Action = begin(Id) | access(KeyId, Access) | commit | abort
+pub type Action = begin(Id) | access(KeyId, Access) | total(prefix: Text) | commit | abort
 
 // `tx` takes the step. A `begin` is the parent's step, so it keeps its place among the parent's
 // own.
@@ -27,11 +27,12 @@ pub data Script {
   transactions: List<Transaction>,  // By id, so the first is the world.
   keys: List<Text>,                 // By id.
   steps: List<Step>,                // In the order of their lines.
+  prefixes: List<Text>,             // Those of its totals, sorted.
 }
 
 pub fn Script.name(self, tx: Id) -> Str { @transactions[tx].name }
 
-// Returns the lock that the step needs, if it needs one.
+// Returns the lock that the step needs, if it names a key.
 pub fn Step.request(self) -> Request? {
   :access(key, access) = @action else return none
   Request { key, mode: access.mode() }
@@ -73,6 +74,7 @@ table Verb | operands: Str {
   write    | "NAME KEY VALUE"
   delete   | "NAME KEY"
   add      | "NAME KEY AMOUNT"
+  total    | "NAME PREFIX"
   commit   | "NAME"
   abort    | "NAME"
 }
@@ -82,7 +84,12 @@ fn Verb.misuse(self) -> Problem { :expected("{@name} {@operands}") }
 data Declared { draft: Draft, line: Int, replaces: Size? = none, has_ended: Bool = false }
 
 // Until `finish`, a transaction is known by its position in `declared`.
-type Parser { declared: Map<Text, Declared>, keys: Set<Text>, steps: List<Step> }
+type Parser {
+  declared: Map<Text, Declared>,
+  keys: Set<Text>,
+  prefixes: Set<Text>,
+  steps: List<Step>,
+}
 
 pub fn parse(source: [u8]) -> Script {
   text = source.utf8() else {
@@ -90,7 +97,7 @@ pub fn parse(source: [u8]) -> Script {
     fail Mistake { line: 1 + (at else panic("some line isn't UTF-8")), problem: :not_utf8 }
   }
 
-  var parser = Parser { declared: Map(), keys: Set(), steps: [] }
+  var parser = Parser { declared: Map(), keys: Set(), prefixes: Set(), steps: [] }
   parser.declared[""] = Declared { draft: Draft { parent: world, is_required: false }, line: 0 }
   for index, untrimmed in text.lines() {
     line = untrimmed.trim()
@@ -126,11 +133,15 @@ fn Parser.add_step(edit self, line: Int, text: Str) {
     (_, "", _) => fail verb.misuse()
     (:read, _, "") => :access(@key_id(key), :read)
     (:delete, _, "") => :access(@key_id(key), :delete)
+    (:total, _, "") => {
+      @prefixes.add(key)
+      :total(key)
+    }
     (_, _, "") => fail verb.misuse()
     (:check, _, _) => :access(@key_id(key), :check(value))
     (:write, _, _) => :access(@key_id(key), :write(value))
     (:add, _, _) => :access(@key_id(key), :add(value.to_int() else fail Problem.bad_amount(value)))
-    (:read | :delete | :commit | :abort, _, _) => fail verb.misuse()
+    (:read | :delete | :total | :commit | :abort, _, _) => fail verb.misuse()
   }
 
   if action is :commit | :abort { @declared.value_at(tx).has_ended = true }
@@ -177,7 +188,7 @@ fn Parser.key_id(edit self, key: Str) -> KeyId {
 
 // Gives each transaction its id.
 fn Parser.finish(take self) -> Script {
-  Parser { declared, keys, steps } = take self
+  Parser { declared, keys, prefixes, steps } = take self
   members = family.arrange(declared.map((_, entry) => entry.draft))
   var transactions = List<Transaction>()
   for at, (name, entry) in declared.into_list() {
@@ -193,5 +204,10 @@ fn Parser.finish(take self) -> Script {
     if step.action is :begin(child) { step.action = :begin(members[child].span.id) }
   }
 
-  Script { transactions, keys: keys.into_list(), steps: placed }
+  Script {
+    transactions,
+    keys: keys.into_list(),
+    steps: placed,
+    prefixes: prefixes.into_list().sorted(),
+  }
 }

@@ -61,6 +61,8 @@ test complaint {
   "read a"                            => "2: expected read NAME KEY"
   "delete a k v"                      => "2: expected delete NAME KEY"
   "write a k"                         => "2: expected write NAME KEY VALUE"
+  "total a"                           => "2: expected total NAME PREFIX"
+  "total a k 1"                       => "2: expected total NAME PREFIX"
   "commit a now"                      => "2: expected commit NAME"
   "add a k 1.5"                       => "2: 1.5 isn't a 64-bit whole number"
   "add a k 9223372036854775808"       => "2: 9223372036854775808 isn't a 64-bit whole number"
