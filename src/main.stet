@@ -64,7 +64,7 @@ fn save_and_print(edit database: Store, keys: [Text], part: Batch) {
   print(part.text)
 }
 
-fn run_script(folder: Path, steps: Script, retries: Retries, sizes: Sizes) {
+fn run_script(folder: Path, take steps: Script, retries: Retries, sizes: Sizes) {
   claim never uses print except [save_and_print]
   claim never uses Store.save except [save_and_print]
   claim never uses Run.advance except [batch.next]
@@ -83,6 +83,11 @@ fn run_script(folder: Path, steps: Script, retries: Retries, sizes: Sizes) {
   }
 
   database.set_checkpoint_size(sizes.checkpoint_bytes)
+  if not steps.prefixes.is_empty() {
+    stored = database.keys_where(key => steps.is_totaled(key))
+    steps.add_keys(stored)
+  }
+
   var run = Run.new(steps, steps.keys.map(key => database.get(key)), retries)
   loop {
     invariant batch.next.calls.size == save_and_print.calls.size

@@ -16,6 +16,13 @@ fn with_tool(scene: fn()) {
 // Runs the script that the transcript quotes, and expects the transcript as its
 // output.
 fn expect_transcript(transcript: Str, command: Str = "run") {
+  // The first save to a new store prints a notice.
+  expect run_command("run db one.txt").stderr.contains("a new empty one was created")
+  expect_next_transcript(transcript, command)
+}
+
+// The same, on the store as it stands.
+fn expect_next_transcript(transcript: Str, command: Str = "run") {
   var lines = Map<Int, Text>()
   for line in transcript.lines() {
     (number, some(rest)) = line.cut_text(": ") else continue
@@ -23,9 +30,6 @@ fn expect_transcript(transcript: Str, command: Str = "run") {
   }
 
   source = List.filled_by(lines.size, at => lines[at + 1]).join("\n")
-
-  // The first save to a new store prints a notice.
-  expect run_command("run db one.txt").stderr.contains("a new empty one was created")
   expect run_command("{command} db -", input: source) == CommandResult { stdout: "{transcript}\n" }
 }
 
@@ -938,6 +942,117 @@ test "a total adds up the keys under its prefix, and one that equals it" with sc
         p: committed
         q: committed
     """))
+}
+
+// Runs `scene` on a store in which parcels 9 and 10 have these duties.
+fn with_duties(nine: Int, ten: Int, scene: fn()) {
+  with_tool(() => {
+    _ = run_lines([
+      "begin s",
+      "write s duty:s:9 {nine}",
+      "write s duty:s:10 {ten}",
+      "write s duty:t -5",
+      "write s duty 100",
+      "commit s",
+    ])
+    scene()
+  })
+}
+
+test "a total counts stored keys that the script never names, as its transaction sees them"
+    with scenarios {
+  with_duties(30, 12, () => {
+    expect_next_transcript("""
+      1: begin a -> ok
+      2: total a duty: -> "37"
+      3: write a duty:s:9 +040 -> ok
+      4: begin a/o optional -> ok
+      5: add a/o duty:s:9 1000 -> "1040"
+      6: total a/o duty: -> "1047"
+      7: abort a/o -> ok
+      8: begin a/c -> ok
+      9: delete a/c duty:t -> ok
+      10: total a/c duty: -> "52"
+      11: commit a/c -> passed to a
+      12: abort a -> ok
+      13: begin b -> ok
+      14: total b duty: -> "37"
+      15: commit b -> saved
+
+      Outcome
+        a: failed, as the script aborted it
+          o (optional): failed, as the script aborted it
+          c: discarded with its parent
+        b: committed
+      """)
+  })
+}
+
+test "a total waits for each key in the order of their bytes, and keeps its locks" with scenarios {
+  with_duties(30, 12, () => {
+    expect_next_transcript("""
+      1: begin a -> ok
+      2: begin b -> ok
+      3: begin audit -> ok
+      4: begin c -> ok
+      5: add a duty:s:9 1 -> "31"
+      6: add b duty:s:10 500 -> "512"
+      7: total audit duty:s: -> waits for b
+      8: abort b -> ok
+      7: total audit duty:s: -> waits for a
+      9: commit a -> saved
+      7: total audit duty:s: -> "43"
+      10: read c duty:s:10 -> "12"
+      11: add c duty:s:10 2 -> waits for audit
+      13: commit audit -> saved
+      11: add c duty:s:10 2 -> "14"
+      12: commit c -> saved
+
+      Outcome
+        a: committed
+        b: failed, as the script aborted it
+        audit: committed
+        c: committed
+      """)
+  })
+}
+
+test "a total that's set back counts each key once" with scenarios {
+  with_duties(31, 14, () => {
+    expect_next_transcript(
+      """
+        1: begin a -> ok
+        2: begin audit -> ok
+        3: add a duty:s:9 -4 -> "27"
+        4: total audit duty:s: -> waits for a
+        5: add a duty:s:10 4 -> waits for audit
+        deadlock: a wants duty:s:10 from audit; audit wants duty:s:9 from a
+        audit is set back
+        5: add a duty:s:10 4 -> "18"
+        7: commit a -> saved
+        audit starts again
+        4: total audit duty:s: -> "45"
+        6: commit audit -> saved
+
+        Outcome
+          a: committed
+          audit (set back 1 time): committed
+        """,
+      "run --retries 1",
+    )
+    expect run_command("show db") == CommandResult { stdout: last_duties }
+  })
+}
+
+const last_duties = "duty 100\nduty:s:10 18\nduty:s:9 27\nduty:t -5\n"
+
+test "a total with more than a prefix is a mistake, and none of the script runs" with scenarios {
+  source = "begin a\nwrite a duty 0\ncommit a\nbegin b\ntotal b duty: 40\ncommit b\n"
+  with_duties(27, 18, () => {
+    stderr = "clearance: line 5: expected total NAME PREFIX\n"
+    expect run_command("run db -", input: source) == CommandResult { exit_code: 2, stderr }
+    expect run_command("show db") == CommandResult { stdout: last_duties }
+  })
 }
 
 test "a total fails at the first value that isn't a number" with scenarios {

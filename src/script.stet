@@ -25,12 +25,25 @@ pub data Transaction { name: Text, member: Member, line: Int, replaces: Id? }
 
 pub data Script {
   transactions: List<Transaction>,  // By id, so the first is the world.
-  keys: List<Text>,                 // By id.
-  steps: List<Step>,                // In the order of their lines.
-  prefixes: List<Text>,             // Those of its totals, sorted.
+  keys: List<Text>,  // By id.
+  steps: List<Step>,  // In the order of their lines.
+  prefixes: List<Text>,  // Those of its totals, sorted, less any that start with another.
 }
 
 pub fn Script.name(self, tx: Id) -> Str { @transactions[tx].name }
+
+// Returns whether the key is under the prefix of one of the script's totals.
+pub fn Script.is_totaled(self, key: Str) -> Bool {
+  earlier = @prefixes[..@prefixes.partition_point(prefix => prefix <= key)]
+  earlier.last() is some(prefix) and key.starts_with(prefix)
+}
+
+// Gives an id to each of these keys that has none yet.
+pub fn Script.add_keys(edit self, keys: [Text]) {
+  var known = Set.of(@keys)
+  known.extend(keys)
+  @keys = known.into_list()
+}
 
 // Returns the lock that the step needs, if it names a key.
 pub fn Step.request(self) -> Request? {
@@ -204,10 +217,15 @@ fn Parser.finish(take self) -> Script {
     if step.action is :begin(child) { step.action = :begin(members[child].span.id) }
   }
 
-  Script {
-    transactions,
-    keys: keys.into_list(),
-    steps: placed,
-    prefixes: prefixes.into_list().sorted(),
+  Script { transactions, keys: keys.into_list(), steps: placed, prefixes: shortest(prefixes) }
+}
+
+// Returns the prefixes that start with no other, in order.
+fn shortest(prefixes: Set<Text>) -> List<Text> {
+  var kept = List<Text>()
+  for prefix in prefixes.keys().sorted() {
+    if not (kept.last() is some(last) and prefix.starts_with(last)) { kept.push(prefix) }
   }
+
+  kept
 }

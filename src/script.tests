@@ -35,6 +35,25 @@ test "a child is required unless it's marked optional" {
   expect script.transactions[2..].map(child => child.member.is_required) == [true, false]
 }
 
+type Letter = a | b
+
+fn spell(letters: [Letter]) -> Text { "k" + letters.map(letter => letter.name).join("") }
+
+test "a key is totaled if it starts with any total's prefix" (
+  words: List<List<Letter>>,
+  key: List<Letter>,
+) {
+  prefixes = words.map(word => spell(word))
+  script = parse("begin t\n" + prefixes.map(prefix => "total t {prefix}\n").join(""))
+  expect script.is_totaled(spell(key)) == prefixes.any(prefix => spell(key).starts_with(prefix))
+}
+
+test "stored keys are added once, and the script's own keep their ids" {
+  var script = parse("begin a\nread a z\nread a y")
+  script.add_keys(["x", "y"])
+  expect script.keys == ["z", "y", "x"]
+}
+
 // Returns what's wrong with these lines, when they follow `begin a`.
 fn complaint(lines: Str) -> Text {
   _ = parse("begin a\n{lines}") catch mistake {

@@ -65,6 +65,15 @@ pub fn Store.set_checkpoint_size(edit self, size: Int) { @log.set_checkpoint_siz
 
 pub fn Store.get(self, key: Str) -> Text? { @contents.values.get(key) }
 
+pub fn Store.keys_where(self, is_wanted: fn(Str) -> Bool) -> List<Text> {
+  var keys = List<Text>()
+  for key, _ in @contents.values {
+    if is_wanted(key) { keys.push(key) }
+  }
+
+  keys
+}
+
 // Makes all of the changes or none. They're on the disk when it returns.
 pub fn Store.save(edit self, take changes: List<Change>) {
   claim if succeeds { wal.BlockingLog.append returned _ }
