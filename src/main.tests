@@ -1240,8 +1240,13 @@ test "random scripts, run one after another, leave what the model does" (seed: u
   set_time_limit(120s)
   var rng = random.new(seed), stored = Map<Text, Text>()
   with_small_sizes(() => {
-    for retries in [0, 0, 0, 1, 3, 0, 0] {
-      lines = random_scripts.generate(edit rng)
+    for turn, retries in [0, 0, 0, 1, 3, 0, 0, 0, 2] {
+      lines = if turn < 7 {
+        random_scripts.generate(edit rng)
+      } else {
+        random_scripts.with_totals(edit rng, random_scripts.generate)
+      }
+
       var plain = Model.new(lines, stored, retries)
       printed = run_lines([random_scripts.source(lines)], "run --retries {retries}")
       follow_transcript(edit plain, printed)

@@ -2,7 +2,13 @@
 // the engine's. The database is the transaction with the empty name.
 import ./random_scripts { Line, Verb }
 
-pub type Reason = aborted | check_failed(found: Text?) | not_a_number | overflow | child_failed
+pub type Reason =
+  | aborted
+  | check_failed(found: Text?)
+  | not_a_number(key: Text)
+  | overflow
+  | child_failed
+
 pub type Expected = done | published | value(Text?) | waits | failed(Reason) | not_needed | skipped
 
 pub type State = open | committed | failed | gone
@@ -11,8 +17,10 @@ pub data Action { key: Text, value: Text?, is_write: Bool }
 
 pub data Model {
   lines: List<Line>,
+  stored_keys: List<Text>,
   finished: Set<Int> = Set(),
   waiting: Set<Int> = Set(),
+  wanted_keys: Map<Int, Text> = Map(),      // The key that each total last waited for.
   reached: Set<Text> = Set.of<Text>([""]),  // Those whose `begin` has run, or has been skipped.
   states: Map<Text, State> = Map.of_pairs([("", State.open)]),
   required: Set<Text> = Set(),
@@ -25,7 +33,12 @@ pub data Model {
 
 pub fn Model.new(lines: List<Line>, stored: Map<Text, Text>, retries: Int) -> Model {
   earlier_work = stored.map((key, value) => Action { key, value, is_write: true })
-  Model { lines, histories: Map.of_pairs([("", earlier_work)]), retries }
+  Model {
+    lines,
+    stored_keys: stored.keys(),
+    histories: Map.of_pairs([("", earlier_work)]),
+    retries,
+  }
 }
 
 pub fn parent_of(name: Str) -> Str { name[..name.find_last('/') else 0] }
@@ -58,16 +71,18 @@ pub fn Model.committed_values(self) -> Map<Text, Text> {
   values
 }
 
-fn wanted_lock(line: Line) -> Lock? {
+pub fn Model.wanted_lock(self, at: Int) -> Lock? {
+  line = @lines[at]
   match line.verb {
     :read(key) | :check(key, _) => Lock { holder: line.actor, key, is_write: false }
     :write(key, _) | :delete(key) | :add(key, _) => Lock { holder: line.actor, key, is_write: true }
+    :total(_) => Lock { holder: line.actor, key: try @wanted_keys.get(at), is_write: false }
     else => none
   }
 }
 
 pub fn Model.blockers(self, at: Int) -> List<Text> {
-  wanted = wanted_lock(@lines[at]) else return []
+  wanted = @wanted_lock(at) else return []
   @locks
     .filter(lock => lock.key == wanted.key and (lock.is_write or wanted.is_write))
     .filter(lock => not is_within(wanted.holder, lock.holder))
@@ -102,19 +117,53 @@ pub fn Model.next_step(self) -> Int? {
   none
 }
 
+// Returns all the keys under the prefix that the store or the script has ever had, in order.
+fn Model.keys_under(self, prefix: Str) -> List<Text> {
+  var keys = copy @stored_keys
+  for line in @lines {
+    if line.verb is :read(key) | :check(key, _) | :write(key, _) | :delete(key) | :add(key, _) {
+      keys.push_unique(key)
+    }
+  }
+
+  keys.filter(key => key.starts_with(prefix)).sorted()
+}
+
+fn Model.could_have_value(self, key: Str) -> Bool {
+  @stored_keys.has(key)
+    or @lines.any(line => line.verb is :write(written, _) | :add(written, _) and written == key)
+}
+
+// Goes through a total's keys from the first, and leaves it wanting one if a read would wait.
+fn Model.lock_for_total(edit self, at: Int, prefix: Str) {
+  holder = copy @lines[at].actor
+  keys = @keys_under(prefix).filter(key => @could_have_value(key))
+  for key in keys {
+    @wanted_keys[at] = key
+    if @must_wait(at) { return }
+    if @seen_by(holder, key) is not none {
+      @locks.push_unique(Lock { holder, key, is_write: false })
+    }
+  }
+
+  @wanted_keys.swap_remove(at)
+  for key in keys { @locks.push_unique(Lock { holder, key, is_write: false }) }
+}
+
 pub fn Model.take_step(edit self, at: Int) -> Expected {
+  line = copy @lines[at]
+  if line.verb is :total(prefix) and @is_open(line.actor) { @lock_for_total(at, prefix) }
   if @must_wait(at) {
     @waiting.add(at)
     return :waits
   }
 
-  line = copy @lines[at]
   @waiting.swap_remove(at)
   @finished.add(at)
   if line.verb is :begin(child, _, _) { @reached.add(child) }
   if not @is_open(line.actor) { return :skipped }
 
-  if wanted_lock(line) is some(lock) { @locks.push(lock) }
+  if @wanted_lock(at) is some(lock) { @locks.push(lock) }
   if line.verb is :add(key, _) {
     @locks.push(Lock { holder: line.actor, key, is_write: false })
   }
@@ -146,12 +195,13 @@ fn Model.act(edit self, line: Line) -> Expected {
     :write(key, value) => @write(actor, key, value)
     :delete(key) => @write(actor, key, none)
     :add(key, amount) => {
-      number = (@read(actor, key) else "0").to_int() else return :failed(:not_a_number)
+      number = (@read(actor, key) else "0").to_int() else return :failed(:not_a_number(key))
       sum = i128(number) + amount
       if sum < Int.min_value() or sum > Int.max_value() { return :failed(:overflow) }
       @write(actor, key, "{sum}")
       return :value("{sum}")
     }
+    :total(prefix) => return @total(actor, prefix)
     :abort => return :failed(:aborted)
     :commit => {
       if @has_required_child(actor, :failed) { return :failed(:child_failed) }
@@ -161,6 +211,22 @@ fn Model.act(edit self, line: Line) -> Expected {
   }
 
   :done
+}
+
+// It reads even the keys that it hasn't locked, so that `is_serial` finds any that it has missed.
+fn Model.total(edit self, name: Str, prefix: Str) -> Expected {
+  var found = Map<Text, Text>(), sum = i128(0)
+  for key in @keys_under(prefix) {
+    if @read(name, key) is some(value) { found[key] = value }
+  }
+
+  for key, value in found {
+    number = value.to_int() else return :failed(:not_a_number(key))
+    sum += number
+    if sum < Int.min_value() or sum > Int.max_value() { return :failed(:overflow) }
+  }
+
+  :value("{sum}")
 }
 
 fn Model.read(edit self, name: Str, key: Str) -> Text? {

@@ -8,6 +8,7 @@ pub type Verb =
   | write(Text, Text)
   | delete(Text)
   | add(Text, Int)
+  | total(prefix: Text)
   | commit
   | abort
 
@@ -27,6 +28,7 @@ pub fn Line.text(self) -> Text {
     :write(key, value) => "write {@actor} {key} {value}"
     :delete(key) => "delete {@actor} {key}"
     :add(key, amount) => "add {@actor} {key} {amount}"
+    :total(prefix) => "total {@actor} {prefix}"
     :commit => "commit {@actor}"
     :abort => "abort {@actor}"
   }
@@ -226,4 +228,22 @@ pub fn generate_sound(edit rng: random.Rng) -> List<Line> {
 
   rng.shuffle(edit running)
   lines + running.map(actor => Line { actor, verb: :commit })
+}
+
+// Turns many of a script's reads into totals, and moves some of its writes to keys that aren't in
+// `stored_values`, but sort among them.
+pub fn with_totals(edit rng: random.Rng, make: fn(edit random.Rng) -> List<Line>) -> List<Line> {
+  var lines = make(edit rng)
+  for edit line in lines {
+    line.verb = match (copy line.verb, rng.below(8)) {
+      (:read(_), 0..=2) => :total("k")
+      (:read(key), 3..=4) => :total(key)
+      (:write(key, value), 0..=1) => :write("{key}{rng.below(2)}", value)
+      (:add(key, amount), 0..=1) => :add("{key}{rng.below(2)}", amount)
+      (:delete(key), 0..=3) => :delete("{key}{rng.below(2)}")
+      else => continue
+    }
+  }
+
+  lines
 }

@@ -1,6 +1,6 @@
 import random
 import ./model { Expected, Model, is_below, is_within, parent_of }
-import ./random_scripts { Line }
+import ./random_scripts { Line, with_totals }
 import ./script as scripts
 
 // Returns each step's line and outcome, in the order that they happen.
@@ -49,7 +49,7 @@ test "a step that's still waiting when the script ends never runs" {
     == [(4, :waits(:holder(1))), (4, :skipped), (5, :skipped)]
 }
 
-fn as_expected(outcome: Outcome) -> Expected {
+fn as_expected(script: Script, outcome: Outcome) -> Expected {
   match outcome {
     :done => :done
     :published(_) => :published
@@ -57,7 +57,7 @@ fn as_expected(outcome: Outcome) -> Expected {
     :waits(_) => :waits
     :failed(:aborted) => :failed(:aborted)
     :failed(:check_failed(_, found)) => :failed(:check_failed(found))
-    :failed(:not_a_number(_)) => :failed(:not_a_number)
+    :failed(:not_a_number(key)) => :failed(:not_a_number(script.keys[key]))
     :failed(:overflow(_) | :total_overflow(_)) => :failed(:overflow)
     :failed(:child_failed(_)) => :failed(:child_failed)
     :failed(:deadlock | :parent_committed | :unfinished) => panic("no step fails for that")
@@ -88,6 +88,12 @@ type Sight =
   | doom_undone        // A setback took back the failure that had left a parent hopeless.
   | started_again
   | failed_while_set_back
+  | total_waited_again
+  | total_went_back  // It then waited for a key that it had already passed.
+  | total_overflowed
+  | total_in_cycle
+  | total_closed          // A total's locks closed a cycle that it isn't waiting in.
+  | waiting_total_closed  // The same, though it went on to wait.
 
 // The engine chooses among deadlocks, so the model checks that this is one. Returns its waiters and
 // holders.
@@ -98,6 +104,7 @@ fn check_cycle(plain: Model, script: Script, cycle: [Link]) -> List<Text> {
   for at, link in cycle {
     (waiter, holder) = (plain.lines[link.step].actor, script.name(link.holder))
     expect plain.waiting.has(link.step) and plain.blockers(link.step).has(holder)
+    expect plain.wanted_lock(link.step)?.key == script.keys[link.key]
 
     var branch = holder
     while not is_within(waiter, parent_of(branch)) { branch = parent_of(branch) }
@@ -177,6 +184,17 @@ fn check_view(plain: Model, line: Line, outcome: Outcome) {
   expect plain.is_serial(if has_passed_up { parent_of(line.actor) } else { line.actor })
 }
 
+fn totals_in_deadlock(lines: [Line], cause: Event, cycle: [Link]) -> List<Sight> {
+  var sights = List<Sight>()
+  if cycle.any(link => lines[link.step].verb is :total(_)) { sights.push(:total_in_cycle) }
+  :step(at, outcome) = cause else return sights
+  if lines[at].verb is :total(_) and cycle.all(link => link.step != at) {
+    sights.push(if outcome is :waits(_) { :waiting_total_closed } else { :total_closed })
+  }
+
+  sights
+}
+
 // Runs a random script beside the model, on a random store.
 fn check_against_model(
   seed: Int,
@@ -186,7 +204,9 @@ fn check_against_model(
   var rng = random.new(seed), sights = List<Sight>()
   lines = generate(edit rng)
   stored = random_scripts.stored_values(edit rng)
-  script = scripts.parse(random_scripts.source(lines))
+  var script = scripts.parse(random_scripts.source(lines))
+  totaled = stored.keys().filter(key => script.is_totaled(key))
+  script.add_keys(totaled)
   var saved: List<Text?> = script.keys.map(key => stored.get(key))
   var run = Run.new(script, saved, retries), plain = Model.new(lines, stored, retries)
   while run.advance() is some(events) {
@@ -201,7 +221,13 @@ fn check_against_model(
           expect plain.next_step() == at
           if plain.held_back.has(lines[at].actor) { expect lines[at].verb is :abort }
 
-          expect as_expected(outcome) == plain.take_step(at)
+          earlier_key: Text? = if plain.waiting.has(at) { plain.wanted_keys.get(at) } else { none }
+          expect as_expected(script, outcome) == plain.take_step(at)
+          if outcome is :waits(_) and earlier_key is some(key) {
+            sights.push(:total_waited_again)
+            if plain.wanted_keys[at] < key { sights.push(:total_went_back) }
+          }
+
           check_view(plain, lines[at], outcome)
           if outcome is :waits(:holder(tx)) { expect plain.blockers(at).has(script.name(tx)) }
           if outcome is :published(writes) {
@@ -210,6 +236,7 @@ fn check_against_model(
 
           if outcome is :failed(:overflow(_)) { sights.push(:overflow) }
           if outcome is :failed(:not_a_number(_)) { sights.push(:not_a_number) }
+          if outcome is :failed(:total_overflow(_)) { sights.push(:total_overflowed) }
         }
         :deadlock(cycle) => {
           parties = check_cycle(plain, script, cycle)
@@ -220,6 +247,7 @@ fn check_against_model(
           })
 
           if events[0] is :step(_, :failed(_)) { sights.push(:failure_closed) }
+          sights.append(totals_in_deadlock(lines, events[0], cycle))
         }
         :stopped(tx, :parent_committed) => expect plain.states[script.name(tx)] is :failed
         :stopped(tx, _) => plain.abort(script.name(tx))
@@ -281,9 +309,8 @@ test "so do a thousand fixed scripts, which reach the rare cases" {
   }
 
   expect counts[:deadlock] > 300
-  expect Sight.all.all(
-    sight => inspection_sights.has(sight) or retry_sights.has(sight) or counts[sight] >= 20
-  )
+  elsewhere = inspection_sights + retry_sights + total_sights
+  expect Sight.all.all(sight => elsewhere.has(sight) or counts[sight] >= 20)
 }
 
 const inspection_sights: List<Sight> = [:failure_closed, :inspection_lost, :unended_below]
@@ -326,4 +353,37 @@ test "so do a thousand fixed scripts that are full of clashes" {
   }
 
   expect retry_sights.all(sight => counts[sight] >= 20)
+}
+
+fn check_with_totals(seed: Int, generate: fn(edit random.Rng) -> List<Line>) -> List<Sight> {
+  check_against_model(seed, (edit rng) => with_totals(edit rng, generate), seed % 3)
+}
+
+fn check_each_kind_with_totals(seed: Int) -> List<Sight> {
+  check_with_totals(seed, random_scripts.generate)
+    + check_with_totals(seed, random_scripts.generate_inspections)
+    + check_with_totals(seed, random_scripts.generate_clashes)
+}
+
+test "a random script with totals does what the model does" (seed: u32) {
+  _ = check_each_kind_with_totals(seed)
+}
+
+const total_sights: List<Sight> = [
+  :total_waited_again,
+  :total_went_back,
+  :total_overflowed,
+  :total_in_cycle,
+  :total_closed,
+  :waiting_total_closed,
+]
+
+test "so do six thousand fixed scripts with totals" {
+  set_time_limit(120s)
+  var counts = Map<Sight, Int>()
+  for seed in 0..2000 {
+    for sight in check_each_kind_with_totals(seed) { counts.increment(sight) }
+  }
+
+  expect total_sights.all(sight => counts[sight] >= 20)
 }
