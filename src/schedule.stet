@@ -263,6 +263,7 @@ fn Run.finish(edit self, at: StepId, take outcome: Outcome) -> Id {
 fn Run.note_grant(edit self, tx: Id, request: Request) {
   @offer_lock(request.key)
   @hints.note_grant(@engine, tx, request)
+  if request.mode is :writing { @totals.note_write(request.key) }
 }
 
 fn Run.break_deadlocks_after_grant(edit self, holder: Id, key: KeyId) {
@@ -341,6 +342,7 @@ fn Run.set_back(edit self, tx: Id, rivals: [Id]) {
   ending = @engine.set_back(tx)
   for member in tx..@engine.family.span(tx).end {
     @stop_waiting(member)
+    @totals.forget(member)
     @progress[member].next = none
     if member != tx {
       @progress[member].is_abort_due = false
@@ -492,6 +494,7 @@ fn Run.note_failure(edit self, tx: Id, take cause: Cause) {
   for member in tx..@engine.family.span(tx).end {
     @offer(@progress[member].waiting)
     @stop_waiting(member)
+    @totals.forget(member)
     @resume(member)
   }
 }

@@ -6,9 +6,32 @@ import ./engine { Engine, KeyId, Request }
 import ./family { Id }
 import ./script { Script }
 
+// How far a waiting total has got, so that it needn't go through all its keys after each wait. They
+// have the places `first..end` in `Totals.keys`.
+data Scan {
+  first: Size,
+  end: Size,
+  next: Size,                  // It has looked at the keys before this,
+  again: Heap<Size> = Heap(),  // but has to go back to these,
+  writes_seen: Size,           // and to any that come after this many in `Totals.written`.
+}
+
+fn Scan.go_back_to(edit self, place: Size) { @again.push(place, (a, b) => a < b) }
+
+// Returns the first place that it has yet to look at.
+fn Scan.advance(edit self) -> Size? {
+  if @again.pop((a, b) => a < b) is some(place) { return place }
+  if @next == @end { return none }
+  @next += 1
+  @next - 1
+}
+
 pub type Totals {
-  names: [Text],      // By id.
+  names: [Text],  // By id.
   keys: List<KeyId>,  // Those that could have a value, in the order of their names' bytes.
+  places: Map<KeyId, Size> = Map(),  // Where each is in `keys`.
+  scans: Map<Id, Scan> = Map(),  // For each transaction whose total is waiting.
+  written: List<Size> = [],  // The places of the keys that were written while any total waited.
 }
 
 // `values` has the committed value of each of the script's keys.
@@ -28,13 +51,42 @@ pub fn Totals.new(script: Script, values: [Text?]) -> Totals {
   }
 
   keys.sort_by(key => script.keys[key][..])
-  Totals { names: script.keys, keys }
+  var places = Map<KeyId, Size>()
+  for place, key in keys { places[key] = place }
+  Totals { names: script.keys, keys, places }
+}
+
+fn Totals.new_scan(self, prefix: Str) -> Scan {
+  first = @keys.partition_point(key => @names[key] < prefix)
+  count = @keys[first..].partition_point(key => @names[key].starts_with(prefix))
+  Scan { first, end: first + count, next: first, writes_seen: @written.size }
 }
 
 // Returns the keys that a total of the prefix covers, in order.
 pub fn Totals.covered(self, prefix: Str) -> [KeyId] {
-  rest = @keys[@keys.partition_point(key => @names[key] < prefix)..]
-  rest[..rest.partition_point(key => @names[key].starts_with(prefix))]
+  scan = @new_scan(prefix)
+  @keys[scan.first..scan.end]
+}
+
+// Has to be called whenever a key is written, which is all that can give it a value or a holder to
+// wait for once a total has passed it.
+pub fn Totals.note_write(edit self, key: KeyId) {
+  if not @scans.is_empty() and @places.get(key) is some(place) { @written.push(place) }
+}
+
+// Has to be called when `tx` loses its locks.
+pub fn Totals.forget(edit self, tx: Id) { @scans.swap_remove(tx) }
+
+// Takes up the transaction's scan, unless a new one would be less work than catching up.
+fn Totals.resume_scan(edit self, tx: Id) -> Scan? {
+  var scan = try @scans.swap_remove(tx)
+  unseen = @written[replace(edit scan.writes_seen, @written.size)..]
+  if unseen.size > scan.next - scan.first { return none }
+  for place in unseen {
+    if scan.first <= place < scan.next { scan.go_back_to(place) }
+  }
+
+  scan
 }
 
 // How far a total got with its locks. If `wanted` is none, it may read every key that it covers.
@@ -42,11 +94,18 @@ pub data Attempt { locked: List<KeyId>, wanted: Request? }
 
 // Takes the read lock of each key that has a value, as far as the first that `tx` has to wait for.
 // The others are left until it adds up, so that a total that's waiting holds up no new key.
-pub fn Totals.take_locks(self, edit engine: Engine, tx: Id, prefix: Str) -> Attempt {
+pub fn Totals.take_locks(edit self, edit engine: Engine, tx: Id, prefix: Str) -> Attempt {
+  var scan = @resume_scan(tx) else @new_scan(prefix)
   var locked = List<KeyId>()
-  for key in @covered(prefix) {
+  while scan.advance() is some(place) {
+    key = @keys[place]
     request = Request { key, mode: :reading }
-    if not engine.allows(tx, request) { return Attempt { locked, wanted: request } }
+    if not engine.allows(tx, request) {
+      scan.go_back_to(place)
+      @scans[tx] = scan
+      return Attempt { locked, wanted: request }
+    }
+
     if engine.records[key].newest().value is none { continue }
     _ = engine.read(tx, key)
     locked.push(key)

@@ -1,0 +1,46 @@
+#!/bin/sh
+# Runs large scripts with totals through the built program, $PROGRAM, in an empty folder.
+set -eu
+
+# Runs the script `steps`, and expects this many of its totals to print this sum.
+try() {
+  (ulimit -t 15; "$PROGRAM" run --retries 1 db steps > out)
+  test "$(grep -c ": total .* -> \"$2\"\$" out)" -eq "$1"
+}
+
+# 50,000 consignments, all open at once. Each one's total waits for its own three parcels.
+awk 'BEGIN {
+  for (s = 0; s < 50000; s++) {
+    print "begin s" s
+    for (p = 0; p < 3; p++) printf "begin s%d/p%d\nadd s%d/p%d duty:%d:%d 14\n", s, p, s, p, s, p
+    printf "total s%d duty:%d:\ncommit s%d\n", s, s, s
+  }
+  for (p = 0; p < 3; p++) for (s = 0; s < 50000; s++) printf "commit s%d/p%d\n", s, p
+}' > steps
+try 50000 42
+
+# The next run names none of their keys.
+printf 'begin audit\ntotal audit duty:\ncommit audit\n' > steps
+try 1 2100000
+
+# One total waits 200,000 times. Each time there's a new key, which may sort anywhere among the rest.
+awk 'BEGIN {
+  for (i = 0; i < 200000; i++) {
+    printf "begin t%d\nadd t%d fee:%d 1\n", i, i, i * 7919 % 200000
+    print i == 0 ? "begin audit\ntotal audit fee:\ncommit audit" : "commit t" i - 1
+  }
+  print "commit t199999"
+}' > steps
+try 1 200000
+test "$(grep -c -- '-> waits for' out)" -eq 200000
+
+# A total has 150,000 locks when it's set back, and a parcel is waiting for each.
+awk 'BEGIN {
+  print "begin ship\nadd ship duty:last 1\nbegin audit\ntotal audit duty:\ncommit audit"
+  for (i = 0; i < 150000; i++) {
+    printf "begin t%d\nadd t%d duty:%d:%d 1\ncommit t%d\n", i, i, i / 3, i % 3, i
+  }
+  print "add ship duty:0:0 1\ncommit ship"
+}' > steps
+try 1 2250002
+grep -qx 'audit is set back' out
