@@ -45,6 +45,14 @@ pub fn Hints.note_grant(edit self, engine: Engine, tx: Id, request: Request) {
   @grants.push(Grant { holder: engine.family.span(tx), request })
 }
 
+// Each total can add a grant for every key, so they mustn't pile up. A transaction has one wait at
+// most, so once there are more grants than transactions, it's little more work to survey afresh.
+pub fn Hints.trim(edit self, transaction_count: Size) {
+  if @grants.size <= transaction_count { return }
+  @grants.clear()
+  @surveys.clear()
+}
+
 // Goes through the family's waits, and remembers whom they're for.
 pub fn Hints.survey(edit self, engine: Engine, waits: Waits, head: Id) {
   @surveys[head] = Survey { ahead: Set(), grants_seen: @grants.size }

@@ -235,6 +235,7 @@ fn Run.attempt_total(edit self, at: StepId, prefix: Str) {
   if @progress[tx].wanted is some(request) and not @engine.allows(tx, request) { return }
 
   @stop_waiting(tx)
+  @hints.trim(@progress.size)
   attempt = @totals.take_locks(edit @engine, tx, prefix)
   if attempt.wanted is some(request) {
     for key in attempt.locked { @note_grant(tx, Request { key, mode: :reading }) }
