@@ -68,15 +68,9 @@ fn run_script(folder: Path, take steps: Script, retries: Retries, sizes: Sizes) 
   claim never uses print except [save_and_print]
   claim never uses Store.save except [save_and_print]
   claim never uses Run.advance except [batch.next]
-
-  // No batch is passed over, and none follows one that couldn't be saved.
-  claim before save_and_print(_, keys, part) {
-    keys == steps.keys
-      and save_and_print never failed
-      and batch.next.calls.size == save_and_print.calls.size + 1
-      and last batch.next returned latest
-      and identical(latest, part)
-  }
+  claim never uses batch.next except [run_batches]
+  claim never uses save_and_print except [run_batches]
+  claim run_batches.calls.size <= 1
 
   var database = Store.open(folder) catch e {
     fail Failure.store_failed("can't open the store: {e}")
@@ -88,11 +82,24 @@ fn run_script(folder: Path, take steps: Script, retries: Retries, sizes: Sizes) 
     steps.add_keys(stored)
   }
 
+  run_batches(edit database, steps, retries, sizes.batch_bytes)
+}
+
+fn run_batches(edit database: Store, steps: Script, retries: Retries, batch_bytes: Int) {
+  // No batch is passed over, and none follows one that couldn't be saved.
+  claim before save_and_print(_, keys, part) {
+    keys == steps.keys
+      and save_and_print never failed
+      and batch.next.calls.size == save_and_print.calls.size + 1
+      and last batch.next returned latest
+      and identical(latest, part)
+  }
+
   var run = Run.new(steps, steps.keys.map(key => database.get(key)), retries)
   loop {
     invariant batch.next.calls.size == save_and_print.calls.size
 
-    part = batch.next(edit run, sizes.batch_bytes)
+    part = batch.next(edit run, batch_bytes)
     save_and_print(edit database, steps.keys, part)
     if part.is_last { return }
   }

@@ -231,6 +231,11 @@ fn Run.attempt(edit self, at: StepId) {
 
 // Takes the total's locks until it has to wait, or else adds up.
 fn Run.attempt_total(edit self, at: StepId, prefix: Str) {
+  proved require at < @script.steps.size and @script.steps[at].action is :total(_)
+  proved require @script.steps[at].tx < @engine.family.size()
+  claim @is_quiet_since(old self)
+  claim if @events.is_empty() { identical(@engine, old @engine) }
+
   tx = @script.steps[at].tx
   if @progress[tx].wanted is some(request) and not @engine.allows(tx, request) { return }
 
