@@ -101,8 +101,28 @@ pub fn Engine.read(edit self, tx: Id, key: KeyId) -> Text? {
   @records[key].read(@family.span(tx))
 }
 
+// Nobody's value of any key is different.
+pub spec fn Engine.keeps_versions(self, before: Engine) -> Bool {
+  @records.size == before.records.size
+    and every key, record in @records { record.versions == before.records[key].versions }
+}
+
+// `tx` has each key's read lock, and its newest version is committed, its own or an ancestor's.
+pub spec fn Engine.has_read(self, tx: Id, keys: [KeyId]) -> Bool {
+  every key in keys {
+    @is_free_for(tx, key, :reading) and @records[key].readers.has(@family.span(tx))
+  }
+}
+
+pub spec fn Engine.newest_values(self, keys: [KeyId]) -> [Text?] {
+  keys.map(key => if key < @records.size { @records[key].newest().value } else { none })
+}
+
 // Reads all of the keys, none of which may need a wait.
 pub fn Engine.read_all(edit self, tx: Id, keys: [KeyId]) -> List<Text?> {
+  claim @keeps_versions(old self) and @has_read(tx, keys)
+  claim result == @newest_values(keys)
+
   var values = List<Text?>()
   for key in keys {
     if not @allows(tx, Request { key, mode: :reading }) {

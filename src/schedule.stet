@@ -469,6 +469,15 @@ fn Run.access(edit self, tx: Id, key: KeyId, access: Access) -> Outcome {
 }
 
 fn Run.total(edit self, tx: Id, prefix: Str) -> Outcome {
+  spec covered = (old @totals).covered(prefix)
+  spec values = (old @engine).newest_values(covered)
+  claim @engine.keeps_versions(old @engine) and @engine.has_read(tx, covered)
+  claim if totals.can_add(values, values.size) {
+    result is :value(some(text)) and text.to_int() == totals.exact_sum(values)
+  } else {
+    result is :failed(cause) and cause.is_finding()
+  }
+
   keys = @totals.covered(prefix)
   match totals.add_up(@engine.read_all(tx, keys)) {
     :number(sum) => :value("{sum}")

@@ -95,6 +95,8 @@ pub data Attempt { locked: List<KeyId>, wanted: Request? }
 // Takes the read lock of each key that has a value, as far as the first that `tx` has to wait for.
 // The others are left until it adds up, so that a total that's waiting holds up no new key.
 pub fn Totals.take_locks(edit self, edit engine: Engine, tx: Id, prefix: Str) -> Attempt {
+  claim engine.keeps_versions(old engine)
+
   var scan = @resume_scan(tx) else @new_scan(prefix)
   var locked = List<KeyId>()
   while scan.advance() is some(place) {
@@ -116,10 +118,31 @@ pub fn Totals.take_locks(edit self, edit engine: Engine, tx: Id, prefix: Str) ->
 
 pub type Sum = number(Int) | not_a_number(at: Size) | overflow
 
+spec fn is_word(value: Text?) -> Bool { value is some(text) and text.to_int() is none }
+
+pub spec fn exact_sum(values: [Text?]) -> Int { values.sum(value => value?.to_int() else 0) }
+
+// The first `count` values are numbers or missing, and no running sum of them is out of range.
+pub spec fn can_add(values: [Text?], count: Int) -> Bool {
+  count <= values.size and every at in 0..count {
+    not is_word(values[at]) and Int.min_value() <= exact_sum(values[..at + 1]) <= Int.max_value()
+  }
+}
+
 // Adds the values in order, as far as the first that goes wrong. No value counts as 0.
 pub fn add_up(values: [Text?]) -> Sum {
+  claim match result {
+    :number(total) => can_add(values, values.size) and total == exact_sum(values)
+    :not_a_number(at) => at < values.size and can_add(values, at) and is_word(values[at])
+    :overflow => any at, value in values {
+      can_add(values, at) and not is_word(value) and not can_add(values, at + 1)
+    }
+  }
+
   var sum = 0
   for at, value in values {
+    invariant sum == exact_sum(values[..at]) and can_add(values, at)
+
     text = value else continue
     number = text.to_int() else return :not_a_number(at)
     sum = sum.checked_add(number) else return :overflow
