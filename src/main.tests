@@ -1,7 +1,7 @@
 // These tests run the real main on a simulated machine.
 import random
 import sim
-import ./model { Model }
+import ./model { Model, is_below, is_within }
 import ./random_scripts
 import server/scenarios {
   CommandResult, check_all_or_nothing, check_concurrent, run_command, start_command,
@@ -1177,6 +1177,56 @@ test "a failed total leaves all its locks with the parent" with scenarios {
         o (optional): failed, as the total of n: would overflow
       b: committed
     """))
+}
+
+// Expects each total to be 42, plus any amount that an ancestor has added and has yet to take away.
+// Returns how many there were.
+fn check_sums(printed: Str) -> Int {
+  var half_moved = Map<Text, Int>(), count = 0
+  for line in printed.lines() {
+    match line.words().list() {
+      [name, "is", "set", "back"] => half_moved.retain((other, _) => not is_within(other, name))
+      [_, "add", name, _, change, "->", result] if result != "skipped" =>
+        half_moved.get_or_insert(name, 0) += change.to_int() else panic("it's an amount")
+      [_, "total", name, _, "->", result] if result != "skipped" => {
+        extra = half_moved.map((other, amount) => if is_below(name, other) { amount } else { 0 })
+        expect result == "\"{42 + extra.sum()}\""
+        count += 1
+      }
+      else => {}
+    }
+  }
+
+  count
+}
+
+// This needs no model. Each `add` is followed by its opposite, often on a new key, so a total that
+// counted a key twice, missed one or saw unfinished work wouldn't find the 42 that was stored.
+test "while duties are only moved between keys, a total finds what was stored" (seed: u32)
+    with scenarios {
+  set_time_limit(120s)
+  var rng = random.new(seed)
+  with_duties(30, 12, () => {
+    for retries in [0, 1, 1000] {
+      var steps = List<Text>()
+      for line in random_scripts.generate_sound(edit rng) {
+        match line.verb {
+          :read(_) => steps.push("total {line.actor} duty:s:")
+          :add(_, amount) => for change in [amount, -amount] {
+            steps.push("add {line.actor} duty:s:{rng.below(60)} {change}")
+          }
+          else => steps.push(line.text())
+        }
+      }
+
+      printed = run_lines([steps.join("\n")], "run --retries {retries}")
+      sums = check_sums(printed)
+      if retries == 1000 {
+        expect sums >= steps.count(step => step.starts_with("total"))
+        expect not printed.contains("failed")
+      }
+    }
+  })
 }
 
 test "two commands at once act as if one ran after the other" with scenarios {
