@@ -54,6 +54,7 @@ A script has a step on each line, and a line that starts with `#` is a comment. 
 | `write NAME KEY VALUE` | Sets the value, under a write lock. |
 | `delete NAME KEY` | Removes the value, under a write lock. |
 | `add NAME KEY AMOUNT` | Adds to a whole number, under a read lock and a write lock. No value counts as 0. |
+| `total NAME PREFIX` | Prints the sum of the keys that start with PREFIX, under their read locks. |
 | `commit NAME` | Waits for the required children, and fails if one of them did. It discards optional children that are still open. |
 | `abort NAME` | Fails the transaction, and removes its work and all its descendants'. |
 
@@ -61,9 +62,27 @@ A step waits for a lock unless every conflicting holder is its own transaction o
 
 When no step can run, the engine looks for open transactions that have no `commit` or `abort` in the script, and whose root has a `commit`. The nearest optional transaction at or above such a one can never commit. Of those, the one that begins earliest in the script fails, and passes on no lock. The run then goes on, so waiters wake and a replacement begins. Once there's none left, whatever is still open is aborted.
 
-When a child fails at its own `check`, `add` or `commit`, its read locks pass to its parent, so that what it found stays true while the parent acts on it. They include the lock of the step that failed, and those that it had from its own children. Its writes and write locks go, as does all that its open descendants hold. A child that's aborted by the script, loses a deadlock or is discarded passes on nothing.
+When a child fails at its own `check`, `add`, `total` or `commit`, its read locks pass to its parent, so that what it found stays true while the parent acts on it. They include the locks of the step that failed, and those that it had from its own children. Its writes and write locks go, as does all that its open descendants hold. A child that's aborted by the script, loses a deadlock or is discarded passes on nothing.
 
 A deadlock needn't be between two waiters. If a parcel of `east` waits for a lock that `west` holds, and a parcel of `west` for one that `east` holds, neither root can finish. The engine prints the cycle as it forms. With no retry left, it gives up an optional child rather than a root where the cycle has one. It doesn't look ahead in the script, so a cycle counts even if a later `abort`, or a commit that discards an optional child, would have ended it.
+
+## Totals
+
+Parcels that add to one key queue behind each other. If each has a key of its own, they needn't, and `total` adds them up:
+
+    4: add s/p duty:s:p 30 -> "30"
+    5: add s/q duty:s:q 12 -> "12"
+    6: total s duty:s: -> waits for s/p
+    7: commit s/p -> passed to s
+    6: total s duty:s: -> waits for s/q
+    8: commit s/q -> passed to s
+    6: total s duty:s: -> "42"
+
+PREFIX is one word. A total counts the keys that start with it and have a value, as its transaction sees them. That includes a key equal to PREFIX, and stored keys that the script never names. With none, the sum is 0.
+
+It takes their read locks in the order of their bytes. Where a `read` would wait, it waits, keeping the locks that it has, and prints a line for each wait. It then adds the values in that order. Like an `add`, it fails its transaction at the first value that isn't a 64-bit whole number, or as soon as the running sum isn't one.
+
+A total also waits for a new key that isn't yet committed. Once it has added, it holds the read lock of every key under its prefix that the script has a `write` or an `add` for, even one with no value. So a parcel that brings a new key waits for an open audit that has totaled its prefix, and the audit's sum is still true when it commits. NOTES.md has the details.
 
 ## Retries
 
@@ -97,6 +116,7 @@ It starts again once the cycle's other rivals have committed or failed, and take
 - A plain abort removes every version and read lock of the transaction and its descendants, and leaves all others as they were.
 - The abort that follows a child's failed step gives the parent that child's read locks. It removes every version and every other lock of the child and its descendants, and leaves all others as they were.
 - If one of a cycle's rivals has a retry left, breaking that deadlock sets such a rival back, and fails nobody. That removes every version and read lock of the rival and its descendants, and leaves all others as they were. Finding the rivals and counting their setbacks is only tested.
+- Taking a total's locks and adding it up change nobody's value of any key. It adds only values that are committed, its own or an ancestor's, and has each one's read lock. Its answer is their exact sum, and it fails just when a value or a running sum isn't a 64-bit whole number. Finding its keys, each once and in order, is only tested, and that it has waited for them all is checked on every call.
 - Only open transactions hold locks, apart from the store itself.
 - Committed values only change at a root's commit. That step's outcome carries just that root's writes, and they're the new values.
 - A step's line and its writes go into the same batch. A batch's writes, in order, turn the committed values before it into those after it.
@@ -106,6 +126,7 @@ These proofs take the tree and the keys as they're given them, and end where a r
 
 **Only tested:**
 - Scheduling, waking, sums, replacements, and that no child waits for an ancestor's lock. Random scripts on random stores are compared step by step with a plain model. Others are run one after another through the command, on one store.
+- Which keys a total counts and locks, when it waits, and which key it blames. Random scripts with totals are compared with the model, whose replay of rule 4 includes the keys that a total found no value for. Apart from the model, random consignments move duties to old and new keys, with and without retries, and each total has to find just what's there.
 - The one-at-a-time order of rule 4 in NOTES.md. After each step of a random script, all that its transaction has seen is replayed in that order. So is what a child had read when it failed at a step, which has to be true still when its root is saved (rule 7).
 - That the right optional transaction is given up when no step can run, and that no root is left open if only optional work is never ended.
 - That every deadlock is found, none is invented, and the right transaction loses. The model checks each cycle and works out its victim, but accepts any cycle where there are several. It also checks that a root which could still commit only loses one that no commits could have ended, and that a script which ends all that it begins leaves nobody waiting.
@@ -113,13 +134,15 @@ These proofs take the tree and the keys as they're given them, and end where a r
 - Replaying the log, checkpoints, that a root reported as saved survives, and that none is saved in part. A simulation tries kills, power cuts and disk failures, during saves, checkpoints and recovery, two commands at once, and a folder that's swapped for a backup during a run. Its checkpoints are made small.
 - That a damaged store is refused, and left as it was. Each file of a small store is removed, and cut and changed at every byte that's in use. NOTES.md has the exceptions.
 
-**Checked at run time:** that only an open transaction takes a step, that a transaction only passes locks to an open parent, that a committing one's open children lie within it, and that descendants give up their versions before their ancestors do.
+**Checked at run time:** that only an open transaction takes a step, that a total has no key left to wait for when it adds up, that a transaction only passes locks to an open parent, that a committing one's open children lie within it, and that descendants give up their versions before their ancestors do.
 
 ## Size
 
 The data and the script are held in memory. On a four-core machine, 200,000 roots (1.2 million steps) take about a second, and so do 200,000 transactions who wait for one key, or in one chain, or as the parcels of a few consignments. Each batch, of about 256 KB of output, costs three syncs: one for the log, and two to note its number.
 
 A retry costs about as much as the steps that it takes again, and prints them again. 100,000 roots that are each set back once, and their 100,000 rivals, take under a second. A root with 10,000 parcels that's set back 1000 times takes 5 s, and prints 1 GB.
+
+A total takes about 0.1 µs for each key under its prefix that's stored or that the script writes, whether or not it has a value just then. One that waits for 200,000 parcels in turn takes under a second. Sums aren't kept between totals, so 10,000 totals of the same 10,000 keys take about 6 s.
 
 A very large root takes about eight times the size of its values in memory: 8 GB for 1 GB of values, and 18 GB for 2.3 GB. One with 3 million short writes takes 4 s and 1.7 GB.
 
