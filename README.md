@@ -116,13 +116,17 @@ It starts again once the cycle's other rivals have committed or failed, and take
 - A plain abort removes every version and read lock of the transaction and its descendants, and leaves all others as they were.
 - The abort that follows a child's failed step gives the parent that child's read locks. It removes every version and every other lock of the child and its descendants, and leaves all others as they were.
 - If one of a cycle's rivals has a retry left, breaking that deadlock sets such a rival back, and fails nobody. That removes every version and read lock of the rival and its descendants, and leaves all others as they were. Finding the rivals and counting their setbacks is only tested.
-- Taking a total's locks and adding it up change nobody's value of any key. It adds only values that are committed, its own or an ancestor's, and has each one's read lock. Its answer is their exact sum, and it fails just when a value or a running sum isn't a 64-bit whole number. Finding its keys, each once and in order, is only tested, and that it has waited for them all is checked on every call.
-- Only open transactions hold locks, apart from the store itself.
-- Committed values only change at a root's commit. That step's outcome carries just that root's writes, and they're the new values.
-- A step's line and its writes go into the same batch. A batch's writes, in order, turn the committed values before it into those after it.
-- A batch that has writes is only printed after a record of just those writes has been added to the log. No batch is passed over, and none follows a save that failed.
+- Taking a total's locks and adding it up change nobody's value of any key.
+- A total's answer is the exact sum of the keys that it found, and it has their read locks. Adding them fails just when a value or a running sum isn't a 64-bit whole number. Finding all the keys under its prefix, each once and in order, is only tested.
+- A transaction that has committed or failed holds no lock.
+- Committed values only change when a root commits, and then by just that root's writes.
+- A run is saved and printed in batches of lines. A root's writes go in the batch that reports its commit, and a batch's writes account for every change that its steps made to the committed values.
+- A batch that has writes is only printed after just those writes have been added to the store's log, as one record. That every batch is saved and printed, and that a failed save stops the run, is only tested.
 
-These proofs take the tree and the keys as they're given them, and end where a record is handed to the log. Building the tree and numbering the keys from the script's names, starting a run from the stored values, and wording the output, including "saved", are only tested. So is that each step does what it says: that it passes its own value to the engine and prints the engine's answer, and that an `abort`, a failed step or a lost deadlock really brings an abort, and of the right kind.
+The proofs end where a record is handed to the log. The code around them is only tested:
+- Building the tree and numbering the keys from the script's names, and starting a run from the stored values.
+- That each step does what it says, for the right transaction, key and value, and prints the engine's answer in the right words, including "saved".
+- That an `abort`, a failed step or a lost deadlock really brings an abort, and of the right kind.
 
 **Only tested:**
 - Scheduling, waking, sums, replacements, and that no child waits for an ancestor's lock. Random scripts on random stores are compared step by step with a plain model. Others are run one after another through the command, on one store.
@@ -134,7 +138,10 @@ These proofs take the tree and the keys as they're given them, and end where a r
 - Replaying the log, checkpoints, that a root reported as saved survives, and that none is saved in part. A simulation tries kills, power cuts and disk failures, during saves, checkpoints and recovery, two commands at once, and a folder that's swapped for a backup during a run. Its checkpoints are made small.
 - That a damaged store is refused, and left as it was. Each file of a small store is removed, and cut and changed at every byte that's in use. NOTES.md has the exceptions.
 
-**Checked at run time:** that only an open transaction takes a step, that a total has no key left to wait for when it adds up, that a transaction only passes locks to an open parent, that a committing one's open children lie within it, and that descendants give up their versions before their ancestors do.
+**Checked on every call,** so that the run stops if one is broken:
+- A total adds only values that are committed, its own or an ancestor's.
+- Only an open transaction takes a step, and it only passes locks to an open parent.
+- A committing transaction's open children lie within it, and descendants give up their versions before their ancestors do.
 
 ## Size
 
