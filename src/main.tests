@@ -1375,6 +1375,45 @@ test "while duties are only moved between keys, a total finds what was stored" (
   })
 }
 
+// This needs no model. Each transaction's duties are under its name, and it totals that name just
+// before its commit. So whatever holds its parcels up, it has to find all that the script has
+// added.
+test "a total is the sum of the duties that its family's earlier lines add" (seed: u32)
+    with scenarios {
+  set_time_limit(120s)
+  var rng = random.new(seed)
+  with_tool(() => {
+    for retries in [0, 1, 1000] {
+      var steps = List<Text>(), owed = Map<Text, Int>(), ended = List<Text>()
+      for line in random_scripts.generate_sound(edit rng) {
+        steps.append(match line.verb {
+          :read("k0") => ["total {line.actor} {retries}:"]  // An audit, which holds up new duties.
+          :add(_, amount) if not ended.any(name => is_within(line.actor, name)) => {
+            owed.get_or_insert(line.actor, 0) += amount
+            [line.text(), "add {line.actor} {retries}:{line.actor}/ {amount}"]
+          }
+          :commit => {
+            ended.push(line.actor)
+            ["total {line.actor} {retries}:{line.actor}/", line.text()]
+          }
+          else => [line.text()]
+        })
+      }
+
+      var totaled = Set<Text>()
+      for line in run_lines([steps.join("\n")], "run --retries {retries}").lines() {
+        [_, "total", name, prefix, "->", result] = line.words().list() else continue
+        if result == "skipped" or not prefix.ends_with("/") { continue }
+        duties = owed.map((other, amount) => if is_within(other, name) { amount } else { 0 })
+        expect result == "\"{duties.sum()}\""
+        totaled.add(name)
+      }
+
+      if retries == 1000 { expect totaled == Set.of(ended) }
+    }
+  })
+}
+
 test "two commands at once act as if one ran after the other" with scenarios {
   commands = ["run db one.txt", "show db"]
   (first, second) = (commands[each(0..2)], commands[each(0..2)])

@@ -20,7 +20,7 @@ pub data Model {
   stored_keys: List<Text>,
   finished: Set<Int> = Set(),
   waiting: Set<Int> = Set(),
-  wanted_keys: Map<Int, Text> = Map(),      // The key that each total last waited for.
+  wanted_keys: Map<Int, Text> = Map(),      // The key that each total is waiting for, if any.
   reached: Set<Text> = Set.of<Text>([""]),  // Those whose `begin` has run, or has been skipped.
   states: Map<Text, State> = Map.of_pairs([("", State.open)]),
   required: Set<Text> = Set(),
@@ -89,11 +89,26 @@ pub fn Model.blockers(self, at: Int) -> List<Text> {
     .map(lock => lock.holder)
 }
 
+// Returns the earliest change under a total's prefix that comes before it in the script, belongs to
+// a descendant, and has yet to be taken or skipped.
+pub fn Model.pending_change(self, at: Int) -> Int? {
+  :total(prefix) = @lines[at].verb else return none
+  for earlier, line in @lines[..at] {
+    if @finished.has(earlier) or not is_below(line.actor, @lines[at].actor) { continue }
+    if line.verb is :write(key, _) | :add(key, _) | :delete(key) and key.starts_with(prefix) {
+      return earlier
+    }
+  }
+
+  none
+}
+
 fn Model.must_wait(self, at: Int) -> Bool {
   actor = @lines[at].actor
   @is_open(actor) and match @lines[at].verb {
     :begin(_, _, some(original)) => @is_open(original)
     :commit => @has_required_child(actor, :open) and not @has_required_child(actor, :failed)
+    :total(_) if not @wanted_keys.has(at) => @pending_change(at) is not none
     else => not @blockers(at).is_empty()
   }
 }
@@ -134,8 +149,12 @@ fn Model.could_have_value(self, key: Str) -> Bool {
     or @lines.any(line => line.verb is :write(written, _) | :add(written, _) and written == key)
 }
 
-// Goes through a total's keys from the first, and leaves it wanting one if a read would wait.
+// Unless a change is pending, goes through a total's keys from the first, and leaves it wanting one
+// if a read would wait.
 fn Model.lock_for_total(edit self, at: Int, prefix: Str) {
+  @wanted_keys.swap_remove(at)
+  if @pending_change(at) is not none { return }
+
   holder = copy @lines[at].actor
   keys = @keys_under(prefix).filter(key => @could_have_value(key))
   for key in keys {
