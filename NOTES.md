@@ -19,6 +19,8 @@
 12. With no retries, nobody is set back, and every answer is as it is without `--retries`.
 13. A total changes no value.
 14. A total counts each key once, however often it waits or its transaction is set back.
+15. A total never gives its sum while a descendant's earlier change under its prefix is still to be taken.
+16. A total's wait for such a change never hides a deadlock or invents one.
 
 ## Other rules
 - A name is used once in a script, and no step of a transaction may come after its own `commit` or `abort`. Its children's steps may.
@@ -27,7 +29,9 @@
 - The steps of a transaction that has failed or never began are skipped, and printed as such.
 - `add` fails its transaction if the value isn't a 64-bit whole number, or the sum wouldn't be.
 - A total covers the keys under its prefix that were stored when the run began, or that the script has a `write` or an `add` for, as no other can have a value. It waits wherever a `read` of one would. It locks those that have no value last, once it has nothing to wait for, so a total that's still waiting holds up no new key.
-- A waiting total only goes on once the key that it wants is free. It then starts from the first key again, so it counts a key that's new since, and waits again for one that its own child has written since.
+- A total that's waiting for a lock only goes on once that key is free, even if a descendant is set back meanwhile. It then looks for its descendants' changes, and starts from the first key again, so it counts a key that's new since, and waits again for one that its own child has written since.
+- A total's wait for its descendants' changes is never a link in a cycle, as their own waits already are. It prints no second line if the earliest change comes to be another child's.
+- A total waits for an optional descendant's change even if a root that the script never ends is holding that up, and its own root is then lost too. In `begin t; write t d:1 1; begin s; begin s/o optional; read s/o d:1; write s/o e:1 1; commit s/o; total s e:; commit s`, s is still open when the script ends.
 - A total that fails has taken all its locks, even those after the value that it failed at, and a child passes them all to its parent.
 - Only an optional child of the same parent can be replaced. Several siblings may replace the same one, and a replacement that's optional can be replaced in turn.
 - A reader doesn't queue behind a writer who is waiting.

@@ -80,7 +80,16 @@ Parcels that add to one key queue behind each other. If each has a key of its ow
 
 PREFIX is one word. A total counts the keys that start with it and have a value, as its transaction sees them. That includes a key equal to PREFIX, and stored keys that the script never names. With none, the sum is 0.
 
-It takes their read locks in the order of their bytes. Where a `read` would wait, it waits, keeping the locks that it has, and prints a line for each wait. It then adds the values in that order. Like an `add`, it fails its transaction at the first value that isn't a 64-bit whole number, or as soon as the running sum isn't one.
+First it waits for its own parcels: that is, while a descendant of its transaction has a `write`, `add` or `delete` under PREFIX that's earlier in the script and has yet to be taken or skipped. That includes optional descendants, those that haven't begun, and steps that are to be taken again after a setback. It prints one line as that wait starts, which names its own child whose family has the earliest such step. It looks again whenever it goes on after waiting for a lock, and while it waits it keeps its locks and takes no more. A `read`, a `check` and a `commit` don't wait this way.
+
+    5: add s/p d:s:p 30 -> waits for audit
+    7: total s d:s: -> waits for s/p
+    9: commit audit -> saved
+    5: add s/p d:s:p 30 -> "30"
+    6: commit s/p -> passed to s
+    7: total s d:s: -> "30"
+
+It takes the keys' read locks in the order of their bytes. Where a `read` would wait, it waits, keeping the locks that it has, and prints a line for each wait. It then adds the values in that order. Like an `add`, it fails its transaction at the first value that isn't a 64-bit whole number, or as soon as the running sum isn't one.
 
 A total also waits for a new key that isn't yet committed. Once it has added, it holds the read lock of every key under its prefix that the script has a `write` or an `add` for, even one with no value. So a parcel that brings a new key waits for an open audit that has totaled its prefix, and the audit's sum is still true when it commits. NOTES.md has the details.
 
@@ -131,6 +140,7 @@ The proofs end where a record is handed to the log. The code around them is only
 **Only tested:**
 - Scheduling, waking, sums, replacements, and that no child waits for an ancestor's lock. Random scripts on random stores are compared step by step with a plain model. Others are run one after another through the command, on one store.
 - Which keys a total counts and locks, when it waits, and which key it blames. Random scripts with totals are compared with the model, whose replay of rule 4 includes the keys that a total found no value for. Apart from the model, random consignments move duties to old and new keys, with and without retries, and each total has to find just what's there.
+- That a total waits for its descendants' earlier changes and for no others, and that the wait hides no deadlock and invents none. Random scripts are compared with the model. Apart from the model, in random consignments among audits, waits and setbacks, each total has to be the sum of the duties that its family's lines add.
 - The one-at-a-time order of rule 4 in NOTES.md. After each step of a random script, all that its transaction has seen is replayed in that order. So is what a child had read when it failed at a step, which has to be true still when its root is saved (rule 7).
 - That the right optional transaction is given up when no step can run, and that no root is left open if only optional work is never ended.
 - That every deadlock is found, none is invented, and the right transaction loses. The model checks each cycle and works out its victim, but accepts any cycle where there are several. It also checks that a root which could still commit only loses one that no commits could have ended, and that a script which ends all that it begins leaves nobody waiting.

@@ -124,8 +124,13 @@ pub fn Family.sibling_containing(self, id: Id, other: Span) -> Id? {
     return none
   }
 
-  var at = other.id
-  while @parent(at) != parent { at = @parent(at) }
+  @child_toward(parent, other.id)
+}
+
+// Returns the child of `id` that is `descendant` or one of its ancestors.
+pub fn Family.child_toward(self, id: Id, descendant: Id) -> Id {
+  var at = descendant
+  while @parent(at) != id { at = @parent(at) }
   at
 }
 

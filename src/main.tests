@@ -1376,8 +1376,7 @@ test "while duties are only moved between keys, a total finds what was stored" (
 }
 
 // This needs no model. Each transaction's duties are under its name, and it totals that name just
-// before its commit. So whatever holds its parcels up, it has to find all that the script has
-// added.
+// before its commit. So whatever holds its parcels up, it has to find all that they add.
 test "a total is the sum of the duties that its family's earlier lines add" (seed: u32)
     with scenarios {
   set_time_limit(120s)

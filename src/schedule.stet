@@ -6,6 +6,7 @@ import ./deadlock { Link }
 import ./engine { Ending, Engine, KeyId, Request, Write }
 import ./family { Id, world }
 import ./hints { Hints }
+import ./pending { Pending }
 import ./record { Mode }
 import ./script { Access, Script, Step, StepId }
 import ./setbacks { Retries, Setbacks }
@@ -33,7 +34,11 @@ fn Cause.is_finding(self) -> Bool {
   }
 }
 
-pub type Obstacle = holder(Id) | required_children(Size) | original(Id)
+pub type Obstacle =
+  | holder(Id)
+  | required_children(Size)
+  | original(Id)
+  | pending_change(child: Id)  // The child's family has a change that the total has to count.
 
 pub type Outcome =
   | done
@@ -75,6 +80,7 @@ pub type Run {
   waits: Waits,
   hints: Hints,
   totals: Totals,
+  pending: Pending,
   progress: List<Progress>,
   following: List<StepId?>,  // For each step, its transaction's next one.
   ready: Heap<StepId>,       // Steps worth trying, which include the earliest that can run.
@@ -95,10 +101,13 @@ pub fn Run.new(script: Script, take values: List<Text?>, retries: Retries = 0) -
     }
   }
 
+  totals = Totals.new(script, values)
+  engine = Engine.new(script.transactions.map(transaction => transaction.member), values)
   var run = Run {
     script,
-    totals: Totals.new(script, values),
-    engine: Engine.new(script.transactions.map(transaction => transaction.member), values),
+    totals,
+    pending: Pending.new(script, engine.family),
+    engine,
     causes: Map(),
     setbacks: Setbacks.new(retries),
     waits: Waits.new(progress.size),
@@ -202,6 +211,7 @@ fn Run.move_past(edit self, at: StepId) {
   }
 
   if step.action is :begin(child) { @reach(child) }
+  for ancestor in @pending.note_taken(step.tx, at) { @offer(@progress[ancestor].waiting) }
 }
 
 fn Run.attempt(edit self, at: StepId) {
@@ -229,7 +239,7 @@ fn Run.attempt(edit self, at: StepId) {
   @break_deadlocks_after_grant(holder, request.key)
 }
 
-// Takes the total's locks until it has to wait, or else adds up.
+// Once no change is pending, takes the total's locks until it has to wait, or else adds up.
 fn Run.attempt_total(edit self, at: StepId, prefix: Str) {
   proved require at < @script.steps.size and @script.steps[at].action is :total(_)
   proved require @script.steps[at].tx < @engine.family.size()
@@ -238,6 +248,11 @@ fn Run.attempt_total(edit self, at: StepId, prefix: Str) {
 
   tx = @script.steps[at].tx
   if @progress[tx].wanted is some(request) and not @engine.allows(tx, request) { return }
+
+  if @pending.first_before(at, tx, prefix) is some(change) {
+    @wait_for_change(at, change)
+    return
+  }
 
   @stop_waiting(tx)
   @hints.trim(@progress.size)
@@ -253,6 +268,20 @@ fn Run.attempt_total(edit self, at: StepId, prefix: Str) {
   holder = @finish(at, @perform(at))
   for key in keys { @note_grant(tx, Request { key, mode: :reading }) }
   for key in keys { @break_deadlocks_after_grant(holder, key) }
+}
+
+// Has a total wait for a descendant's change, unless it already does. That can't close a cycle, as
+// no descendant waits for an ancestor, and their own waits already count as its family's.
+fn Run.wait_for_change(edit self, at: StepId, change: StepId) {
+  claim @is_quiet_since(old self)
+  claim if @events.is_empty() { identical(@engine, old @engine) }
+
+  tx = @script.steps[at].tx
+  if @progress[tx].waiting == at and @progress[tx].wanted is none { return }
+
+  @stop_waiting(tx)
+  child = @engine.family.child_toward(tx, @script.steps[change].tx)
+  @start_waiting(at, :pending_change(child), none)
 }
 
 // Reports the step, and fails its transaction if it failed. Returns who has its locks, as one that
@@ -349,6 +378,7 @@ fn Run.set_back(edit self, tx: Id, rivals: [Id]) {
   for member in tx..@engine.family.span(tx).end {
     @stop_waiting(member)
     @totals.forget(member)
+    @pending.restore(member)
     @progress[member].next = none
     if member != tx {
       @progress[member].is_abort_due = false

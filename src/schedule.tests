@@ -94,6 +94,11 @@ type Sight =
   | total_in_cycle
   | total_closed          // A total's locks closed a cycle that it isn't waiting in.
   | waiting_total_closed  // The same, though it went on to wait.
+  | change_awaited        // A total waited for a descendant's change,
+  | change_not_begun      // whose transaction had yet to begin,
+  | change_set_back       // or was waiting to start again.
+  | change_after_lock     // It had already waited for a lock.
+  | change_in_cycle       // The change's own wait was in a deadlock.
 
 // The engine chooses among deadlocks, so the model checks that this is one. Returns its waiters and
 // holders.
@@ -184,8 +189,29 @@ fn check_view(plain: Model, line: Line, outcome: Outcome) {
   expect plain.is_serial(if has_passed_up { parent_of(line.actor) } else { line.actor })
 }
 
-fn totals_in_deadlock(lines: [Line], cause: Event, cycle: [Link]) -> List<Sight> {
+// A waiting step has to name a true holder, or for a total, the child with the earliest change.
+fn check_obstacle(plain: Model, script: Script, at: StepId, obstacle: Obstacle) -> List<Sight> {
+  if obstacle is :holder(tx) { expect plain.blockers(at).has(script.name(tx)) }
+  expect (obstacle is :pending_change(_)) == (plain.pending_change(at) is not none)
+
+  (:pending_change(child), some(change)) = (obstacle, plain.pending_change(at)) else return []
+  actor = plain.lines[change].actor
+  expect parent_of(script.name(child)) == plain.lines[at].actor
+  expect is_within(actor, script.name(child))
+
+  var sights: List<Sight> = [:change_awaited]
+  if not plain.states.has(actor) { sights.push(:change_not_begun) }
+  if plain.held_back.has(actor) { sights.push(:change_set_back) }
+  sights
+}
+
+fn totals_in_deadlock(plain: Model, cause: Event, cycle: [Link]) -> List<Sight> {
+  lines = plain.lines
   var sights = List<Sight>()
+  if plain.waiting.any(at => cycle.any(link => plain.pending_change(at) == link.step)) {
+    sights.push(:change_in_cycle)
+  }
+
   if cycle.any(link => lines[link.step].verb is :total(_)) { sights.push(:total_in_cycle) }
   :step(at, outcome) = cause else return sights
   if lines[at].verb is :total(_) and cycle.all(link => link.step != at) {
@@ -223,13 +249,20 @@ fn check_against_model(
 
           earlier_key: Text? = if plain.waiting.has(at) { plain.wanted_keys.get(at) } else { none }
           expect as_expected(script, outcome) == plain.take_step(at)
-          if outcome is :waits(_) and earlier_key is some(key) {
+          if outcome is :waits(:pending_change(_)) and earlier_key is not none {
+            sights.push(:change_after_lock)
+          }
+
+          if outcome is :waits(:holder(_)) and earlier_key is some(key) {
             sights.push(:total_waited_again)
             if plain.wanted_keys[at] < key { sights.push(:total_went_back) }
           }
 
           check_view(plain, lines[at], outcome)
-          if outcome is :waits(:holder(tx)) { expect plain.blockers(at).has(script.name(tx)) }
+          if outcome is :waits(obstacle) {
+            sights.append(check_obstacle(plain, script, at, obstacle))
+          }
+
           if outcome is :published(writes) {
             for write in writes { saved[write.key] = write.value }
           }
@@ -240,6 +273,7 @@ fn check_against_model(
         }
         :deadlock(cycle) => {
           parties = check_cycle(plain, script, cycle)
+          sights.append(totals_in_deadlock(plain, events[0], cycle))
           sights.append(match events[position + 1] {
             :set_back(tx) => check_setback(edit plain, parties, script.name(tx))
             :stopped(victim, :deadlock) => check_victim(plain, parties, script.name(victim))
@@ -247,7 +281,6 @@ fn check_against_model(
           })
 
           if events[0] is :step(_, :failed(_)) { sights.push(:failure_closed) }
-          sights.append(totals_in_deadlock(lines, events[0], cycle))
         }
         :stopped(tx, :parent_committed) => expect plain.states[script.name(tx)] is :failed
         :stopped(tx, _) => plain.abort(script.name(tx))
@@ -376,6 +409,11 @@ const total_sights: List<Sight> = [
   :total_in_cycle,
   :total_closed,
   :waiting_total_closed,
+  :change_awaited,
+  :change_not_begun,
+  :change_set_back,
+  :change_after_lock,
+  :change_in_cycle,
 ]
 
 test "so do six thousand fixed scripts with totals" {

@@ -44,3 +44,24 @@ awk 'BEGIN {
 }' > steps
 try 1 2250002
 grep -qx 'audit is set back' out
+
+# An audit holds up 200,000 parcels, so their consignment's total has to wait for them all.
+awk 'BEGIN {
+  print "begin audit\ntotal audit toll:\nbegin s"
+  for (i = 0; i < 200000; i++) {
+    printf "begin s/p%d\nadd s/p%d toll:%d 1\ncommit s/p%d\n", i, i, i * 7919 % 200000, i
+  }
+  print "total s toll:\ncommit s\ncommit audit"
+}' > steps
+try 1 200000
+
+# A consignment takes a total after each of 200,000 parcels, while one with another prefix is held up.
+awk 'BEGIN {
+  print "begin t\nwrite t rate 1\nbegin s\nbegin s/late\nread s/late rate\nwrite s/late note 7"
+  for (i = 0; i < 200000; i++) {
+    printf "begin s/p%d\nwrite s/p%d last 5\ncommit s/p%d\ntotal s last\n", i, i, i
+  }
+  print "total s note\ncommit s\ncommit t\ncommit s/late"
+}' > steps
+try 200000 5
+grep -q ': total s note -> "7"$' out
