@@ -1,6 +1,6 @@
 #!/bin/sh
 # Runs large scripts with retries through the built program, $PROGRAM, in an empty folder. Every
-# consignment is sound, so each has to be saved, and to add its duties just once.
+# consignment is sound, so with enough retries each has to be saved, and to add its duties just once.
 set -eu
 
 # Runs the script `steps`, and expects this many roots to be saved and this total in the store.
@@ -47,3 +47,22 @@ awk 'BEGIN {
 }' > steps
 try 100000 200000
 test "$(grep -c ' is set back$' out)" -eq 1
+
+# A day of 14,000 roots, 64 at a time, that each read one of three keys and add to another. Three
+# retries aren't enough for all of them, and thousands come to wait at once.
+awk 'function draw(m) { x = (x * 16807) % 2147483647; return x % m }
+BEGIN {
+  x = 1
+  while (ended < 14000) {
+    d = draw(64); s = name[d]; at = step[d]++
+    if (at == 0 && begun == 14000) step[d] = 0
+    else if (at == 0) print "begin", name[d] = "s" begun++
+    else if (at == 1) print "read", s, "k" (key[d] = draw(3))
+    else if (at == 2) print "add", s, "k" (key[d] + 1 + draw(2)) % 3, 1
+    else { print "commit", s; step[d] = 0; ended++ }
+  }
+}' > steps
+rm -rf db
+(ulimit -t 10; "$PROGRAM" run --retries 3 db steps > out)
+test "$("$PROGRAM" show db | awk '{ total += $2 } END { print total }')" \
+  -eq "$(grep -c -- '-> saved$' out)"
