@@ -131,6 +131,34 @@ test "a deadlock through family ties costs only an optional parcel" with scenari
     """))
 }
 
+test "waits in tiers aren't a deadlock" with scenarios {
+  with_tool(() => expect_transcript("""
+    1: begin a0 -> ok
+    2: read a0 rate -> no value
+    3: begin b0 -> ok
+    4: read b0 duty -> no value
+    5: add b0 rate 1 -> waits for a0
+    7: begin c0 -> ok
+    8: read c0 ledger -> no value
+    9: begin z -> ok
+    10: write z ledger closed -> waits for c0
+    12: add c0 duty 1 -> waits for b0
+    14: commit a0 -> saved
+    5: add b0 rate 1 -> "1"
+    6: commit b0 -> saved
+    12: add c0 duty 1 -> "1"
+    13: commit c0 -> saved
+    10: write z ledger closed -> ok
+    11: commit z -> saved
+
+    Outcome
+      a0: committed
+      b0: committed
+      c0: committed
+      z: committed
+    """))
+}
+
 test "a replacement waits for its original, and begins only if that fails" with scenarios {
   with_tool(() => expect_transcript("""
     1: begin ship -> ok

@@ -76,3 +76,15 @@ awk 'BEGIN {
 test "$(grep -c '^a/u.* failed: it was still open when the script ended$' out)" -eq 100000
 grep -q 'read a/r hold -> no value$' out
 test "$("$PROGRAM" show inspections.db)" = "$(printf 'fee 20\nhold yes')"
+
+# Three tiers of 4,000 roots, each of which reads a key that the next waits to add to.
+awk 'BEGIN {
+  for (i = 0; i < 4000; i++) printf "begin a%d\nread a%d rate\n", i, i
+  for (i = 0; i < 4000; i++) printf "begin b%d\nread b%d duty\nadd b%d rate 1\ncommit b%d\n", i, i, i, i
+  for (i = 0; i < 4000; i++) printf "begin c%d\nread c%d ledger\n", i, i
+  print "begin z\nwrite z ledger closed\ncommit z"
+  for (i = 0; i < 4000; i++) printf "add c%d duty 1\ncommit c%d\n", i, i
+  for (i = 0; i < 4000; i++) printf "commit a%d\n", i
+}' > tiers
+(ulimit -t 10; "$PROGRAM" run tiers.db tiers > out)
+test "$("$PROGRAM" show tiers.db)" = "$(printf 'duty 4000\nledger closed\nrate 4000')"
