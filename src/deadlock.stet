@@ -25,9 +25,9 @@ pub fn after_wait(
 ) -> List<Link>? {
   for head in engine.family.lineage(tx) {
     if not (waits.is_only_one(head, request) and hints.may_be_waited_for(head)) { continue }
-    var reached_by = Map<Id, Edge>()
-    explore(engine, waits, head, request, edit reached_by)
-    if cycle_through(engine, waits, edit hints, head, reached_by) is some(cycle) { return cycle }
+    var search = Search {}
+    search.explore(engine, waits, head, request)
+    if search.cycle_through(engine, waits, edit hints, head) is some(cycle) { return cycle }
   }
 
   none
@@ -44,9 +44,9 @@ pub fn after_grant(
   for head in engine.family.lineage(tx) {
     is_wanted_outside = waits.count(engine.family.parent(head), key) > waits.count(head, key)
     if not is_wanted_outside { continue }
-    var reached_by = Map<Id, Edge>()
-    explore_family(engine, waits, edit hints, head, edit reached_by)
-    if cycle_through(engine, waits, edit hints, head, reached_by) is some(cycle) { return cycle }
+    var search = Search {}
+    search.explore_family(engine, waits, edit hints, head)
+    if search.cycle_through(engine, waits, edit hints, head) is some(cycle) { return cycle }
   }
 
   none
@@ -55,25 +55,33 @@ pub fn after_grant(
 // Someone in the family of `from` waits for a lock in a sibling's family.
 data Edge { from: Id, link: Link }
 
-// Returns a shortest cycle among `start` and its siblings that leaves it by one of `exits`.
-fn cycle_through(
+// A search among one set of siblings. Its work is in step with the waits and locks that it reaches,
+// even if a crowd of them wants a key that another crowd holds.
+type Search {
+  reached_by: Map<Id, Edge> = Map(),
+  explored: Set<Request> = Set(),  // These lead to the same siblings, whoever makes them.
+  survey_budget: Int = 0,          // The work that exploring has taken, less what surveys have.
+}
+
+// Returns a shortest cycle that leaves `start` by one of the requests explored so far.
+fn Search.cycle_through(
+  edit self,
   engine: Engine,
   waits: Waits,
   edit hints: Hints,
   start: Id,
-  take exits: Map<Id, Edge>,
 ) -> List<Link>? {
-  var reached_by = exits, visited = 0
-  while not reached_by.has(start) {
-    if visited == reached_by.size { return none }
-    head = reached_by.key_at(visited)
-    explore_family(engine, waits, edit hints, head, edit reached_by)
+  @explored.clear()  // If a sibling makes one of those too, it may lead back to `start`.
+  var visited = 0
+  while not @reached_by.has(start) {
+    if visited == @reached_by.size { return none }
+    @explore_family(engine, waits, edit hints, @reached_by.key_at(visited))
     visited += 1
   }
 
   var cycle = List<Link>(), at = start
   while cycle.is_empty() or at != start {
-    edge = reached_by[at]
+    edge = @reached_by[at]
     cycle.push(edge.link)
     at = edge.from
   }
@@ -83,42 +91,37 @@ fn cycle_through(
 }
 
 // Explores the family's requests, until the hints say that there's nobody left to find.
-fn explore_family(
-  engine: Engine,
-  waits: Waits,
-  edit hints: Hints,
-  head: Id,
-  edit reached_by: Map<Id, Edge>,
-) {
+fn Search.explore_family(edit self, engine: Engine, waits: Waits, edit hints: Hints, head: Id) {
   full_size = hints.ahead_of(engine, waits, head)
-    .map(ahead => reached_by.size + ahead.count(sibling => is_new_lead(waits, reached_by, sibling)))
+    .map(ahead => @reached_by.size + ahead.count(sibling => @is_new_lead(waits, sibling)))
   for at in 0..waits.request_count(head) {
-    if reached_by.size == full_size { return }
-    explore(engine, waits, head, waits.request_at(head, at), edit reached_by)
+    if @reached_by.size == full_size { return }
+    @explore(engine, waits, head, waits.request_at(head, at))
   }
 
-  if reached_by.size != full_size { hints.survey(engine, waits, head) }
+  if @reached_by.size != full_size and @survey_budget > 0 {
+    @survey_budget -= hints.survey(engine, waits, head)
+  }
 }
 
 // Adds the siblings of `head` that stand in the way of this request, and have waits of their own.
-fn explore(
-  engine: Engine,
-  waits: Waits,
-  head: Id,
-  request: Request,
-  edit reached_by: Map<Id, Edge>,
-) {
-  for holder in engine.blockers(head, request) {
+fn Search.explore(edit self, engine: Engine, waits: Waits, head: Id, request: Request) {
+  @survey_budget += 1
+  if not @explored.add(request) { return }
+
+  step = waits.first(head, request) else panic("someone in the family made the request")
+  holders = engine.blockers(head, request)
+  @survey_budget += holders.size
+  for holder in holders {
     sibling = engine.family.sibling_containing(head, holder) else continue
-    if not is_new_lead(waits, reached_by, sibling) { continue }
-    step = waits.first(head, request) else panic("someone in the family made the request")
+    if not @is_new_lead(waits, sibling) { continue }
     link = Link { step, key: request.key, holder: holder.id }
-    reached_by[sibling] = Edge { from: head, link }
+    @reached_by[sibling] = Edge { from: head, link }
   }
 }
 
-fn is_new_lead(waits: Waits, reached_by: Map<Id, Edge>, sibling: Id) -> Bool {
-  waits.has_any(sibling) and not reached_by.has(sibling)
+fn Search.is_new_lead(self, waits: Waits, sibling: Id) -> Bool {
+  waits.has_any(sibling) and not @reached_by.has(sibling)
 }
 
 // Returns the roots that the cycle runs through, or the siblings if it lies within one root.

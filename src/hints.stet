@@ -53,13 +53,19 @@ pub fn Hints.trim(edit self, transaction_count: Size) {
   @surveys.clear()
 }
 
-// Goes through the family's waits, and remembers whom they're for.
-pub fn Hints.survey(edit self, engine: Engine, waits: Waits, head: Id) {
+// Goes through the family's waits, and remembers whom they're for. Returns how many holders it
+// had to list.
+pub fn Hints.survey(edit self, engine: Engine, waits: Waits, head: Id) -> Int {
   @surveys[head] = Survey { ahead: Set(), grants_seen: @grants.size }
+  var listed = 0
   for at in 0..waits.request_count(head) {
-    if not @surveys.has(head) { return }
-    @add_to_survey(engine, waits, head, engine.blockers(head, waits.request_at(head, at)))
+    if not @surveys.has(head) { break }
+    holders = engine.blockers(head, waits.request_at(head, at))
+    @add_to_survey(engine, waits, head, holders)
+    listed += holders.size
   }
+
+  listed
 }
 
 // Returns every sibling that's in the way of the family of `head`, and perhaps some that no longer
