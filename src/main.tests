@@ -1207,6 +1207,37 @@ test "a failed total leaves all its locks with the parent" with scenarios {
     """))
 }
 
+test "a total that's waiting holds up a correction to a key that it has passed" with scenarios {
+  with_tool(() => expect_transcript("""
+    1: begin z -> ok
+    2: write z duty:0 1 -> ok
+    3: commit z -> saved
+    4: begin r0 -> ok
+    5: read r0 rate -> no value
+    6: begin s -> ok
+    7: add s duty:z 1 -> "1"
+    8: write s rate 2 -> waits for r0
+    10: begin a0 -> ok
+    11: total a0 duty: -> waits for s
+    13: begin t0 -> ok
+    14: add t0 duty:0 1 -> waits for a0
+    16: commit r0 -> saved
+    8: write s rate 2 -> ok
+    9: commit s -> saved
+    11: total a0 duty: -> "2"
+    12: commit a0 -> saved
+    14: add t0 duty:0 1 -> "2"
+    15: commit t0 -> saved
+
+    Outcome
+      z: committed
+      r0: committed
+      s: committed
+      a0: committed
+      t0: committed
+    """))
+}
+
 test "a total waits for its own parcel, which an audit is holding up" with scenarios {
   with_tool(() => expect_transcript("""
     1: begin a -> ok

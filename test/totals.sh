@@ -4,7 +4,7 @@ set -eu
 
 # Runs the script `steps`, and expects this many of its totals to print this sum.
 try() {
-  (ulimit -t 15; "$PROGRAM" run --retries 1 db steps > out)
+  (ulimit -t 10; "$PROGRAM" run --retries 1 db steps > out)
   test "$(grep -c ": total .* -> \"$2\"\$" out)" -eq "$1"
 }
 
@@ -65,3 +65,18 @@ awk 'BEGIN {
 }' > steps
 try 200000 5
 grep -q ': total s note -> "7"$' out
+
+# 20 audits of 28,000 duties wait for a root that waits for 28,000 readers, while a correction to each
+# duty waits for the first audit.
+awk 'function audit(j) { printf "begin a%d\ntotal a%d duty:\ncommit a%d\n", j, j, j }
+BEGIN {
+  print "begin z"; for (i = 0; i < 28000; i++) print "write z duty:" i " 1"; print "commit z"
+  for (i = 0; i < 28000; i++) printf "begin r%d\nread r%d rate\n", i, i
+  print "begin s\nadd s duty:z 1\nwrite s rate 2\ncommit s"
+  audit(0)
+  for (i = 0; i < 28000; i++) printf "begin t%d\nadd t%d duty:%d 1\ncommit t%d\n", i, i, i, i
+  for (j = 1; j < 20; j++) audit(j)
+  for (i = 0; i < 28000; i++) print "commit r" i
+}' > steps
+rm -rf db
+try 20 28001
