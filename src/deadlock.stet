@@ -7,7 +7,7 @@
 //
 // Each deadlock is broken as it forms, so a search only has to look at what the last step changed.
 import ./engine { Engine, KeyId, Request }
-import ./family { Family, Id }
+import ./family { Family, Id, world }
 import ./hints { Hints }
 import ./script { Script, StepId }
 import ./waits { Waits }
@@ -33,20 +33,25 @@ pub fn after_wait(
   none
 }
 
-// Returns a deadlock that `tx` has closed by taking a lock that others are waiting for.
+// Returns a deadlock that `tx` has closed by taking a lock that others are waiting for. One step
+// can take many locks, so `cleared` keeps the families that it has found to be in no cycle.
 pub fn after_grant(
   engine: Engine,
   waits: Waits,
   edit hints: Hints,
   tx: Id,
   key: KeyId,
+  edit cleared: Set<Id>,
 ) -> List<Link>? {
+  if waits.count(world, key) == 0 { return none }
+
   for head in engine.family.lineage(tx) {
     is_wanted_outside = waits.count(engine.family.parent(head), key) > waits.count(head, key)
-    if not is_wanted_outside { continue }
+    if not is_wanted_outside or cleared.has(head) { continue }
     var search = Search {}
     search.explore_family(engine, waits, edit hints, head)
     if search.cycle_through(engine, waits, edit hints, head) is some(cycle) { return cycle }
+    cleared.add(head)
   }
 
   none

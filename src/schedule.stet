@@ -236,7 +236,7 @@ fn Run.attempt(edit self, at: StepId) {
   holder = @finish(at, outcome)
   request = step.request() else return
   @note_grant(step.tx, request)
-  @break_deadlocks_after_grant(holder, request.key)
+  @break_deadlocks_after_grants(holder, [request.key])
 }
 
 // Once no change is pending, takes the total's locks until it has to wait, or else adds up.
@@ -260,14 +260,14 @@ fn Run.attempt_total(edit self, at: StepId, prefix: Str) {
   if attempt.wanted is some(request) {
     for key in attempt.locked { @note_grant(tx, Request { key, mode: :reading }) }
     @start_waiting(at, :holder(@engine.first_blocker(tx, request)), request)
-    for key in attempt.locked { @break_deadlocks_after_grant(tx, key) }
+    @break_deadlocks_after_grants(tx, attempt.locked)
     return
   }
 
   keys = copy @totals.covered(prefix)
   holder = @finish(at, @perform(at))
   for key in keys { @note_grant(tx, Request { key, mode: :reading }) }
-  for key in keys { @break_deadlocks_after_grant(holder, key) }
+  @break_deadlocks_after_grants(holder, keys)
 }
 
 // Has a total wait for a descendant's change, unless it already does. That can't close a cycle, as
@@ -301,10 +301,15 @@ fn Run.note_grant(edit self, tx: Id, request: Request) {
   if request.mode is :writing { @totals.note_write(request.key) }
 }
 
-fn Run.break_deadlocks_after_grant(edit self, holder: Id, key: KeyId) {
-  while @engine.family.is_open(holder)
-      and deadlock.after_grant(@engine, @waits, edit @hints, holder, key) is some(cycle) {
-    @break_deadlock(cycle)
+// All of the grants have to have been noted.
+fn Run.break_deadlocks_after_grants(edit self, holder: Id, keys: [KeyId]) {
+  var cleared = Set<Id>()  // Breaking a deadlock only removes waits and locks, so they stay clear.
+  for key in keys {
+    while @engine.family.is_open(holder) {
+      cycle =
+        deadlock.after_grant(@engine, @waits, edit @hints, holder, key, edit cleared) else break
+      @break_deadlock(cycle)
+    }
   }
 }
 
