@@ -371,6 +371,15 @@ test "only what roots commit is there for the next run" with scenarios {
   })
 }
 
+test "`show` lists a store by any path that `run` saves to" with scenarios {
+  path = each("db/.", "db/", "db/./", "./db/./.", "db//.", "db/../db", "db/../db/.")
+  with_tool(() => {
+    _ = run_lines([one_root])
+    expect run_command("run {path} one.txt").exit_code == 0
+    expect run_command("show {path}") == CommandResult { stdout: "k 2\n" }
+  })
+}
+
 // Each root takes its key if a check finds that the other's is free. Returns what's then stored.
 fn take_unless_taken(first_steps: [Str]) -> Text {
   _ = run_lines(["begin s", "write s x free", "write s y free", "commit s"])

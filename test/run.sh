@@ -13,3 +13,4 @@ grep -q 'no such file or folder' err
 
 "$PROGRAM" run db script > out
 test "$("$PROGRAM" show db)" = 'duty 60'
+test "$("$PROGRAM" show db/.)" = 'duty 60'
