@@ -48,9 +48,9 @@ fn is_still_at(folder: io.Folder, path: Path) -> Bool {
 }
 
 // Returns every key and its value, without changing the files.
-pub fn read_all(folder: Path) -> Map<Text, Text> {
-  _lock = io.lock("{folder}/", shared: true)
-  read_checked(folder).values
+pub fn read_all(path: Path) -> Map<Text, Text> {
+  _lock = io.Folder.open_to_read(path).lock(shared: true)
+  read_checked(path).values
 }
 
 fn read_checked(folder: Path) -> Contents {
