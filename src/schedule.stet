@@ -303,6 +303,8 @@ fn Run.note_grant(edit self, tx: Id, request: Request) {
 
 // All of the grants have to have been noted.
 fn Run.break_deadlocks_after_grants(edit self, holder: Id, keys: [KeyId]) {
+  claim @is_quiet_since(old self) and @events.size >= old @events.size
+
   var cleared = Set<Id>()  // Breaking a deadlock only removes waits and locks, so they stay clear.
   for key in keys {
     while @engine.family.is_open(holder) {
