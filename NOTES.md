@@ -1,8 +1,7 @@
 # Notes
 
 ## Open questions
-- **May a total lock keys that have no value yet?** It does, though its ticket only locks those that have one, since that would break rule 4. In `begin a; begin b; total a n:; total b n:; write a n:1 1; write b n:2 1; commit a; commit b`, both would find 0 and both be saved, which can't happen one at a time. So a new key waits for a total of its prefix, and a total waits for a new key that isn't committed. The engine can't tell who will commit first, so they wait even where the order would have turned out harmless.
-- **Should a total wait for a new key of its own open child?** It does, as a `read` would, so a consignment's total includes a parcel that has added its duty but not yet committed. Rule 4 would also allow leaving that parcel out.
+None.
 
 ## Rules that must always hold
 1. A child's writes reach its siblings only after it commits to their parent, and reach outsiders only when the root commits.
@@ -29,6 +28,9 @@
 - The steps of a transaction that has failed or never began are skipped, and printed as such.
 - `add` fails its transaction if the value isn't a 64-bit whole number, or the sum wouldn't be.
 - A total covers the keys under its prefix that were stored when the run began, or that the script has a `write` or an `add` for, as no other can have a value. It waits wherever a `read` of one would. It locks those that have no value last, once it has nothing to wait for, so a total that's still waiting holds up no new key.
+- A total locks keys that have no value yet, as rule 4 needs. In `begin a; begin b; total a n:; total b n:; write a n:1 1; write b n:2 1; commit a; commit b`, both would otherwise find 0 and be saved. So a new key waits for a total of its prefix, and a total waits for a new key that isn't committed, even where the order would have turned out harmless.
+- A total waits for a new key of its own open child, as a `read` would. So a consignment's total includes a parcel that has added its duty but not yet committed.
+- A commit doesn't wait for an optional child, even one whose `commit` is earlier in the script. So an audit that holds up an optional parcel can cost it its duty, unless the consignment totals that duty first. In `begin a; total a d:; begin s; begin s/p optional; add s/p d:s:p 30; commit s/p; commit s; commit a`, s is saved without s/p.
 - A total that's waiting for a lock only goes on once that key is free, even if a descendant is set back meanwhile. It then looks for its descendants' changes, and starts from the first key again, so it counts a key that's new since, and waits again for one that its own child has written since.
 - A total's wait for its descendants' changes is never a link in a cycle, as their own waits already are. It prints no second line if the earliest change comes to be another child's.
 - A total waits for an optional descendant's change even if a root that the script never ends is holding that up, and its own root is then lost too. In `begin t; write t d:1 1; begin s; begin s/o optional; read s/o d:1; write s/o e:1 1; commit s/o; total s e:; commit s`, s is still open when the script ends.

@@ -40,7 +40,7 @@ A storage engine for nested transactions. A script opens trees of transactions a
           search (replaces xray): committed
       audit: committed
 
-The exit code is 0 if the script ran, whatever became of its transactions. It's 1 if the store failed, 2 for a mistake in the script or the command line, and 3 if output was lost. A script is checked whole, so one with a mistake changes nothing.
+The exit code is 0 if the script ran, whatever became of its transactions. It's 1 if the store failed, 2 for a mistake in the script or the command line, and 3 if output was lost. A script is checked whole, so one with a mistake changes nothing. **A run that exits with 3 may have saved roots,** so look at the store before you run it again, or their duties may be added twice.
 
 ## Scripts
 
@@ -89,13 +89,17 @@ First it waits for its own parcels: that is, while a descendant of its transacti
     6: commit s/p -> passed to s
     7: total s d:s: -> "30"
 
-It takes the keys' read locks in the order of their bytes. Where a `read` would wait, it waits, keeping the locks that it has, and prints a line for each wait. It then adds the values in that order. Like an `add`, it fails its transaction at the first value that isn't a 64-bit whole number, or as soon as the running sum isn't one.
+Then it takes the keys' read locks in the order of their bytes. Where a `read` would wait, it waits, keeping the locks that it has, and prints a line for each wait. It then adds the values in that order. Like an `add`, it fails its transaction at the first value that isn't a 64-bit whole number, or as soon as the running sum isn't one.
 
 A total also waits for a new key that isn't yet committed. Once it has added, it holds the read lock of every key under its prefix that the script has a `write` or an `add` for, even one with no value. So a parcel that brings a new key waits for an open audit that has totaled its prefix, and the audit's sum is still true when it commits. NOTES.md has the details.
 
+Two things to beware of:
+- **Consignments that all total a shared prefix and add to it nearly all lose a deadlock without retries.** Have each total a prefix of its own, or use `--retries`.
+- **A stream of new keys can hold an audit off for most of a day, and its locks cost memory.** It has one for each key under its prefix, and 400 audits among 20,000 roots took 3.2 GB.
+
 ## Retries
 
-With `--retries N`, a deadlock's loser is tried again. N is from 0 to 1000, and is 0 if it's left out.
+With `--retries N`, a deadlock's loser is tried again. N is from 0 to 1000, and is 0 if it's left out. **A small N can save fewer roots than none, so a large one is safer.** On one day of 14,000 roots, 6,862 were saved with no retries, 5,446 with one, and all with ten.
 
 A cycle's *rivals* are the roots that it runs through, or if it lies within one root, the siblings whose families it runs through. Of those that have been set back fewer than N times, the one that begins latest in the script is set back, and nobody fails. If there's none, someone fails as above. Nothing but a deadlock brings a retry.
 
@@ -159,8 +163,10 @@ The data and the script are held in memory. On a four-core machine, 200,000 root
 
 A retry costs about as much as the steps that it takes again, and prints them again. 100,000 roots that are each set back once, and their 100,000 rivals, take under a second. A root with 10,000 parcels that's set back 1000 times takes 5 s, and prints 1 GB.
 
-A total takes about 0.1 µs for each key under its prefix that's stored or that the script writes, whether or not it has a value just then. One that waits for 200,000 parcels in turn takes under a second. Sums aren't kept between totals, so 10,000 totals of the same 10,000 keys take about 6 s.
+A total takes about 0.1 µs for each key under its prefix that's stored or that the script writes, whether or not it has a value just then. One that waits for 200,000 parcels in turn takes under a second. One that waits for 200,000 of its own parcels, which an audit is holding up, takes under 2 s. Sums aren't kept between totals, so 10,000 totals of the same 10,000 keys take about 6 s.
 
 A very large root takes about eight times the size of its values in memory: 8 GB for 1 GB of values, and 18 GB for 2.3 GB. One with 3 million short writes takes 4 s and 1.7 GB.
 
-The search for deadlocks can still grow with the square of the script. It goes through all of a key's readers, so 20,000 open parcels that all read one key and then all write it take 3 s, and 50,000 take 22 s. A failed child's `check` counts as a read by its parent. An `add` with no earlier `read` avoids both that and their deadlocks. A transaction that has been waited for also searches the whole chain of waits ahead of it, so a chain of 10,000 takes 4 s if each already has a waiter when it joins.
+The search for deadlocks can still grow with the square of the script, counting the steps that are taken again and each of a total's waits and locks. One search takes a time in step with the waits and locks that it reaches, and a total's locks share one. So a day of 14,000 roots that each read one of three keys and add to another takes 2 s with `--retries 3`, as thousands come to wait at once, and one of 56,000 takes 17 s. Three tiers of 4,000 roots, each waiting to add to a key that the tier before has read, take half a second, and tiers of 28,000 take 27 s.
+
+A search goes through all of a key's readers, so 20,000 open parcels that all read one key and then all write it take 3 s, and 50,000 take 22 s. A failed child's `check` counts as a read by its parent. An `add` with no earlier `read` avoids both that and their deadlocks. A transaction that has been waited for also searches the whole chain of waits ahead of it, so a chain of 10,000 takes 4 s if each already has a waiter when it joins.
