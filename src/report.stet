@@ -1,7 +1,8 @@
 // Puts a run into words: a line for each thing that happens, and then the outcome tree.
 import ./deadlock { Link }
 import ./family { Id, world }
-import ./schedule { Cause, Event, Obstacle, Outcome, Run }
+import ./outcome { Cause, Obstacle, Outcome }
+import ./schedule { Event, Run }
 import ./script { Script, Step }
 
 pub fn event_text(script: Script, event: Event) -> Text {

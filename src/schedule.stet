@@ -6,48 +6,14 @@ import ./deadlock { Link }
 import ./engine { Ending, Engine, KeyId, Request, Write }
 import ./family { Id, world }
 import ./hints { Hints }
+import ./operations
+import ./outcome { Cause, Obstacle, Outcome }
 import ./pending { Pending }
 import ./record { Mode }
-import ./script { Access, Script, Step, StepId }
+import ./script { Script, Step, StepId }
 import ./setbacks { Retries, Setbacks }
 import ./totals { Totals }
 import ./waits { Waits }
-
-// Why a transaction failed.
-pub type Cause =
-  | aborted
-  | check_failed(KeyId, found: Text?)
-  | not_a_number(KeyId)
-  | overflow(KeyId)
-  | total_overflow(prefix: Text)
-  | child_failed(Id)
-  | deadlock
-  | parent_committed
-  | unfinished
-
-// Returns whether a step failed for what its transaction, or a child of that, had found.
-fn Cause.is_finding(self) -> Bool {
-  match self {
-    :check_failed(_, _) | :not_a_number(_) | :overflow(_) | :total_overflow(_) => true
-    :child_failed(_) => true
-    :aborted | :deadlock | :parent_committed | :unfinished => false
-  }
-}
-
-pub type Obstacle =
-  | holder(Id)
-  | required_children(Size)
-  | original(Id)
-  | pending_change(child: Id)  // The child's family has a change that the total has to count.
-
-pub type Outcome =
-  | done
-  | value(Text?)            // What was read, or the sum.
-  | published(List<Write>)  // A root committed, and this is all that it changed.
-  | waits(Obstacle)         // The step gets another outcome later.
-  | failed(Cause)
-  | not_needed  // The transaction that it would have replaced didn't fail.
-  | skipped     // Its transaction isn't open.
 
 pub type Event =
   | step(StepId, Outcome)
@@ -456,8 +422,8 @@ fn Run.perform(edit self, at: StepId) -> Outcome {
       @engine.begin(child)
       @note_if_unended(child)
     }
-    :access(key, access) => return @access(step.tx, key, access)
-    :total(prefix) => return @total(step.tx, prefix)
+    :access(key, access) => return operations.access(edit @engine, step.tx, key, access)
+    :total(prefix) => return operations.total(edit @engine, @totals, step.tx, prefix)
     :abort => return :failed(:aborted)
     :commit => {
       if @engine.family.failed_child(step.tx) is some(child) {
@@ -480,47 +446,6 @@ fn Run.note_if_unended(edit self, tx: Id) {
   unit = family.failure_unit(tx)
   if family.is_root(unit) or @progress[family.root(unit)].commit is none { return }
   @unended.push(Unended { tx, unit, line: @script.transactions[unit].line }, begins_earlier)
-}
-
-fn Run.access(edit self, tx: Id, key: KeyId, access: Access) -> Outcome {
-  proved require @engine.is_free_for(tx, key, access.mode())
-
-  match access {
-    :read => return :value(@engine.read(tx, key))
-    :write(value) => @engine.write(tx, key, value)
-    :delete => @engine.write(tx, key, none)
-    :check(expected) => {
-      found = @engine.read(tx, key)
-      if found != expected { return :failed(:check_failed(key, found)) }
-    }
-    :add(amount) => {
-      found = @engine.read(tx, key) else "0"
-      number = found.to_int() else return :failed(:not_a_number(key))
-      sum = number.checked_add(amount) else return :failed(:overflow(key))
-      @engine.write(tx, key, "{sum}")
-      return :value("{sum}")
-    }
-  }
-
-  :done
-}
-
-fn Run.total(edit self, tx: Id, prefix: Str) -> Outcome {
-  spec covered = (old @totals).covered(prefix)
-  spec values = (old @engine).newest_values(covered)
-  claim @engine.keeps_versions(old @engine) and @engine.has_read(tx, covered)
-  claim if totals.can_add(values, values.size) {
-    result is :value(some(text)) and text.to_int() == totals.exact_sum(values)
-  } else {
-    result is :failed(cause) and cause.is_finding()
-  }
-
-  keys = @totals.covered(prefix)
-  match totals.add_up(@engine.read_all(tx, keys)) {
-    :number(sum) => :value("{sum}")
-    :not_a_number(at) => :failed(:not_a_number(keys[at]))
-    :overflow => :failed(:total_overflow(prefix))
-  }
 }
 
 fn Run.stop(edit self, tx: Id, cause: Cause) {
