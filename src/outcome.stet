@@ -1,5 +1,5 @@
 // What can become of a step.
-import ./engine { KeyId, Write }
+import ./engine { KeyId, Request, Write }
 import ./family { Id }
 
 // Why a transaction failed.
@@ -23,10 +23,11 @@ pub fn Cause.is_finding(self) -> Bool {
   }
 }
 
+// What a step has to wait for.
 pub type Obstacle =
-  | holder(Id)
+  | lock(Request, holder: Id)
   | required_children(Size)
-  | original(Id)
+  | original(Id)               // The sibling that the new child would replace is still open.
   | pending_change(child: Id)  // The child's family has a change that the total has to count.
 
 pub type Outcome =

@@ -40,7 +40,7 @@ fn value_text(value: Text?) -> Text {
 
 fn obstacle_text(script: Script, obstacle: Obstacle) -> Text {
   match obstacle {
-    :holder(tx) | :original(tx) | :pending_change(tx) => script.name(tx)
+    :lock(_, tx) | :original(tx) | :pending_change(tx) => script.name(tx)
     :required_children(count) => count.with_noun("required child", "required children")
   }
 }

@@ -22,14 +22,16 @@ pub type Event =
   | set_back(Id)
   | started_again(Id)
 
+// A step that's waiting, and what was in its way as it started to.
+data Wait { step: StepId, obstacle: Obstacle }
+
 data Progress {
   first: StepId? = none,
   commit: StepId? = none,
   abort: StepId? = none,
   next: StepId? = none,        // The step that it has got to.
   is_abort_due: Bool = false,  // An abort doesn't queue behind a step that's waiting.
-  waiting: StepId? = none,
-  wanted: Request? = none,  // The lock that the waiting step is queued for.
+  wait: Wait? = none,
 }
 
 // The script never ends `tx`, so while that's open, the optional `unit` at or above it can't
@@ -177,7 +179,7 @@ fn Run.move_past(edit self, at: StepId) {
   }
 
   if step.action is :begin(child) { @reach(child) }
-  for ancestor in @pending.note_taken(step.tx, at) { @offer(@progress[ancestor].waiting) }
+  for ancestor in @pending.note_taken(step.tx, at) { @offer(@progress[ancestor].wait?.step) }
 }
 
 fn Run.attempt(edit self, at: StepId) {
@@ -191,9 +193,9 @@ fn Run.attempt(edit self, at: StepId) {
     return
   }
 
-  was_waiting = @progress[step.tx].waiting == at
+  was_waiting = @progress[step.tx].wait?.step == at
   if @obstacle(at) is some(obstacle) {
-    if not was_waiting { @start_waiting(at, obstacle, step.request()) }
+    if not was_waiting { @start_waiting(at, obstacle) }
     return
   }
 
@@ -213,7 +215,8 @@ fn Run.attempt_total(edit self, at: StepId, prefix: Str) {
   claim if @events.is_empty() { identical(@engine, old @engine) }
 
   tx = @script.steps[at].tx
-  if @progress[tx].wanted is some(request) and not @engine.allows(tx, request) { return }
+  awaited = @progress[tx].wait?.obstacle
+  if awaited is some(:lock(request, _)) and not @engine.allows(tx, request) { return }
 
   if @pending.first_before(at, tx, prefix) is some(change) {
     @wait_for_change(at, change)
@@ -225,7 +228,7 @@ fn Run.attempt_total(edit self, at: StepId, prefix: Str) {
   attempt = @totals.take_locks(edit @engine, tx, prefix)
   if attempt.wanted is some(request) {
     for key in attempt.locked { @note_grant(tx, Request { key, mode: :reading }) }
-    @start_waiting(at, :holder(@engine.first_blocker(tx, request)), request)
+    @start_waiting(at, :lock(request, @engine.first_blocker(tx, request)))
     @break_deadlocks_after_grants(tx, attempt.locked)
     return
   }
@@ -243,11 +246,11 @@ fn Run.wait_for_change(edit self, at: StepId, change: StepId) {
   claim if @events.is_empty() { identical(@engine, old @engine) }
 
   tx = @script.steps[at].tx
-  if @progress[tx].waiting == at and @progress[tx].wanted is none { return }
+  if @progress[tx].wait?.obstacle is some(:pending_change(_)) { return }
 
   @stop_waiting(tx)
   child = @engine.family.child_toward(tx, @script.steps[change].tx)
-  @start_waiting(at, :pending_change(child), none)
+  @start_waiting(at, :pending_change(child))
 }
 
 // Reports the step, and fails its transaction if it failed. Returns who has its locks, as one that
@@ -288,7 +291,7 @@ fn Run.obstacle(self, at: StepId) -> Obstacle? {
   if not family.is_open(step.tx) { return none }
 
   if step.request() is some(request) and not @engine.allows(step.tx, request) {
-    return :holder(@engine.first_blocker(step.tx, request))
+    return :lock(request, @engine.first_blocker(step.tx, request))
   }
 
   if step.action is :begin(child) and @script.transactions[child].replaces is some(original) {
@@ -303,17 +306,16 @@ fn Run.obstacle(self, at: StepId) -> Obstacle? {
   none
 }
 
-fn Run.start_waiting(edit self, at: StepId, obstacle: Obstacle, wanted: Request?) {
+fn Run.start_waiting(edit self, at: StepId, obstacle: Obstacle) {
   claim @is_quiet_since(old self) and not @events.is_empty()
 
   step = @script.steps[at]
   @events.push(:step(at, :waits(obstacle)))
-  @progress[step.tx].waiting = at
-  @progress[step.tx].wanted = wanted
-  request = wanted else return
+  @progress[step.tx].wait = Wait { step: at, obstacle }
+  :lock(request, _) = obstacle else return
   @waits.add(@engine.family, step.tx, request, at)
   @hints.note_wait(@engine, @waits, step.tx, request)
-  while @progress[step.tx].waiting == at
+  while @progress[step.tx].wait?.step == at
       and deadlock.after_wait(@engine, @waits, edit @hints, step.tx, request) is some(cycle) {
     @break_deadlock(cycle)
   }
@@ -375,9 +377,9 @@ fn Run.resume(edit self, tx: Id) {
 
 // Takes the transaction's waiting step, if it has one, out of the queue for its lock.
 fn Run.stop_waiting(edit self, tx: Id) {
-  at = @progress[tx].waiting.take() else return
-  request = @progress[tx].wanted.take() else return
-  @waits.remove(@engine.family, tx, request, at)
+  wait = @progress[tx].wait.take() else return
+  :lock(request, _) = wait.obstacle else return
+  @waits.remove(@engine.family, tx, request, wait.step)
   @offer_lock(request.key)
 }
 
@@ -469,7 +471,7 @@ fn Run.fail_transaction(edit self, tx: Id, take cause: Cause) {
 fn Run.note_failure(edit self, tx: Id, take cause: Cause) {
   @causes[tx] = cause
   for member in tx..@engine.family.span(tx).end {
-    @offer(@progress[member].waiting)
+    @offer(@progress[member].wait?.step)
     @stop_waiting(member)
     @totals.forget(member)
     @resume(member)
@@ -486,7 +488,7 @@ fn Run.follow_up(edit self, tx: Id, ending: Ending) {
   }
 
   for key in ending.freed { @offer_lock(key) }
-  @offer(@progress[@engine.family.parent(tx)].waiting)
+  @offer(@progress[@engine.family.parent(tx)].wait?.step)
 
   // Starting again takes its turn on the line of the transaction's commit.
   for rival in @setbacks.note_end(tx) { @offer(@progress[rival].commit) }

@@ -17,10 +17,13 @@ fn outcomes(source: Str) -> List<(Int, Outcome)> {
   found
 }
 
+// In these scripts, k is the first key and a is the first root.
+fn waits_for_a(mode: Mode) -> Outcome { :waits(:lock(Request { key: 0, mode }, 1)) }
+
 test "a step waits for a lock, and its transaction's later steps wait behind it" {
   expect outcomes("begin a\nbegin b\nadd a k 1\nadd b k 2\ncommit b\ncommit a")[2..] == [
     (3, :value("1")),
-    (4, :waits(:holder(1))),
+    (4, waits_for_a(:writing)),
     (6, :published([Write { key: 0, value: "1" }])),
     (4, :value("3")),
     (5, :published([Write { key: 0, value: "3" }])),
@@ -37,7 +40,7 @@ test "a commit waits for a required child, and fails if the child does" {
 
 test "an abort doesn't wait behind its transaction's step" {
   expect outcomes("begin a\nbegin b\nwrite a k 1\nread b k\nabort b\ncommit a")[3..] == [
-    (4, :waits(:holder(1))),
+    (4, waits_for_a(:reading)),
     (5, :failed(:aborted)),
     (4, :skipped),
     (6, :published([Write { key: 0, value: "1" }])),
@@ -46,7 +49,7 @@ test "an abort doesn't wait behind its transaction's step" {
 
 test "a step that's still waiting when the script ends never runs" {
   expect outcomes("begin a\nbegin b\nwrite a k 1\nwrite b k 2\ncommit b")[3..]
-    == [(4, :waits(:holder(1))), (4, :skipped), (5, :skipped)]
+    == [(4, waits_for_a(:writing)), (4, :skipped), (5, :skipped)]
 }
 
 fn as_expected(script: Script, outcome: Outcome) -> Expected {
@@ -189,9 +192,13 @@ fn check_view(plain: Model, line: Line, outcome: Outcome) {
   expect plain.is_serial(if has_passed_up { parent_of(line.actor) } else { line.actor })
 }
 
-// A waiting step has to name a true holder, or for a total, the child with the earliest change.
+// A waiting step has to name its lock and a true holder, or the child with the earliest change.
 fn check_obstacle(plain: Model, script: Script, at: StepId, obstacle: Obstacle) -> List<Sight> {
-  if obstacle is :holder(tx) { expect plain.blockers(at).has(script.name(tx)) }
+  if obstacle is :lock(request, holder) {
+    expect plain.wanted_lock(at)?.key == script.keys[request.key]
+    expect plain.blockers(at).has(script.name(holder))
+  }
+
   expect (obstacle is :pending_change(_)) == (plain.pending_change(at) is not none)
 
   (:pending_change(child), some(change)) = (obstacle, plain.pending_change(at)) else return []
@@ -253,7 +260,7 @@ fn check_against_model(
             sights.push(:change_after_lock)
           }
 
-          if outcome is :waits(:holder(_)) and earlier_key is some(key) {
+          if outcome is :waits(:lock(_, _)) and earlier_key is some(key) {
             sights.push(:total_waited_again)
             if plain.wanted_keys[at] < key { sights.push(:total_went_back) }
           }
