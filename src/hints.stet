@@ -12,13 +12,15 @@ data Grant { holder: Span, request: Request }
 data Survey { ahead: Set<Id>, grants_seen: Size }
 
 pub type Hints {
-  contested: Set<KeyId> = Set(),  // The keys that anyone has waited for.
-  waited_for: Set<Id> = Set(),    // The families that have held one since then.
-  grants: List<Grant> = [],       // The locks that have been taken on them.
+  transaction_count: Size,
+  contested: Set<KeyId> = Set(),   // The keys that anyone has waited for.
+  waited_for: Set<Id> = Set(),     // The families that have held one since then.
+  grant_count: Size = 0,           // How many locks have been taken on those keys,
+  grants: Deque<Grant> = Deque(),  // and the latest of them.
   surveys: Map<Id, Survey> = Map(),
 }
 
-pub fn Hints.new() -> Hints { Hints {} }
+pub fn Hints.new(transaction_count: Size) -> Hints { Hints { transaction_count } }
 
 // If it's false, nobody waits for a lock in the family of `head`, so it's in no cycle.
 pub fn Hints.may_be_waited_for(self, head: Id) -> Bool { @waited_for.has(head) }
@@ -42,21 +44,17 @@ pub fn Hints.note_wait(edit self, engine: Engine, waits: Waits, tx: Id, request:
 pub fn Hints.note_grant(edit self, engine: Engine, tx: Id, request: Request) {
   if not @contested.has(request.key) { return }
   @waited_for.extend(engine.family.lineage(tx))
-  @grants.push(Grant { holder: engine.family.span(tx), request })
-}
+  @grant_count += 1
+  @grants.push_back(Grant { holder: engine.family.span(tx), request })
 
-// Each total can add a grant for every key, so they mustn't pile up. A transaction has one wait at
-// most, so once there are more grants than transactions, it's little more work to survey afresh.
-pub fn Hints.trim(edit self, transaction_count: Size) {
-  if @grants.size <= transaction_count { return }
-  @grants.clear()
-  @surveys.clear()
+  // No family has more requests than there are transactions, so no survey catches up on more.
+  if @grants.size > @transaction_count { @grants.pop_front() }
 }
 
 // Goes through the family's waits, and remembers whom they're for. Returns how many holders it
 // had to list.
 pub fn Hints.survey(edit self, engine: Engine, waits: Waits, head: Id) -> Int {
-  @surveys[head] = Survey { ahead: Set(), grants_seen: @grants.size }
+  @surveys[head] = Survey { ahead: Set(), grants_seen: @grant_count }
   var listed = 0
   for at in 0..waits.request_count(head) {
     if not @surveys.has(head) { break }
@@ -72,14 +70,18 @@ pub fn Hints.survey(edit self, engine: Engine, waits: Waits, head: Id) -> Int {
 // are. It's none if there's no survey, or if a new one would be less work than catching up.
 pub fn Hints.ahead_of(edit self, engine: Engine, waits: Waits, head: Id) -> List<Id>? {
   edit survey = try @surveys.get(head)
-  unseen = @grants[replace(edit survey.grants_seen, @grants.size)..]
-  if unseen.size > waits.request_count(head) {
+  unseen = @grant_count - replace(edit survey.grants_seen, @grant_count)
+  if unseen > waits.request_count(head) {
     @surveys.swap_remove(head)
     return none
   }
 
-  in_the_way = unseen.filter(grant => waits.conflicts_with(head, grant.request))
-  @add_to_survey(engine, waits, head, in_the_way.map(grant => grant.holder))
+  var holders = List<Span>()
+  for at in @grants.size - unseen..@grants.size {
+    if waits.conflicts_with(head, @grants[at].request) { holders.push(@grants[at].holder) }
+  }
+
+  @add_to_survey(engine, waits, head, holders)
   @surveys.get(head)?.ahead.keys()
 }
 

@@ -79,7 +79,7 @@ pub fn Run.new(script: Script, take values: List<Text?>, retries: Retries = 0) -
     causes: Map(),
     setbacks: Setbacks.new(retries),
     waits: Waits.new(progress.size),
-    hints: Hints.new(),
+    hints: Hints.new(progress.size),
     progress,
     following,
     ready: Heap(),
@@ -224,7 +224,6 @@ fn Run.attempt_total(edit self, at: StepId, prefix: Str) {
   }
 
   @stop_waiting(tx)
-  @hints.trim(@progress.size)
   attempt = @totals.take_locks(edit @engine, tx, prefix)
   if attempt.wanted is some(request) {
     for key in attempt.locked { @note_grant(tx, Request { key, mode: :reading }) }
