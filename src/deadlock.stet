@@ -6,9 +6,10 @@
 // waiter and the holder within a family needn't be the same transaction.
 //
 // Each deadlock is broken as it forms, so a search only has to look at what the last step changed.
+// hints.stet explains what one search remembers for the next.
 import ./engine { Engine, KeyId, Request }
 import ./family { Family, Id, world }
-import ./hints { Hints }
+import ./hints { Hints, SurveyBudget }
 import ./script { Script, StepId }
 import ./waits { Waits }
 
@@ -26,7 +27,7 @@ pub fn after_wait(
   for head in engine.family.lineage(tx) {
     if not (waits.is_only_one(head, request) and hints.may_be_waited_for(head)) { continue }
     var search = Search {}
-    search.explore(engine, waits, head, request)
+    _ = search.explore(engine, waits, head, request)
     if search.cycle_through(engine, waits, edit hints, head) is some(cycle) { return cycle }
   }
 
@@ -65,7 +66,7 @@ data Edge { from: Id, link: Link }
 type Search {
   reached_by: Map<Id, Edge> = Map(),
   explored: Set<Request> = Set(),  // These lead to the same siblings, whoever makes them.
-  survey_budget: Int = 0,          // The work that exploring has taken, less what surveys have.
+  survey_budget: SurveyBudget = SurveyBudget.new(),
 }
 
 // Returns a shortest cycle that leaves `start` by one of the requests explored so far.
@@ -95,36 +96,48 @@ fn Search.cycle_through(
   cycle
 }
 
-// Explores the family's requests, until the hints say that there's nobody left to find.
+// Explores the family's requests, until it has found every lead that the family's survey lists. If
+// there's no survey, or it lists one that isn't there, a new one is due.
 fn Search.explore_family(edit self, engine: Engine, waits: Waits, edit hints: Hints, head: Id) {
-  full_size = hints.ahead_of(engine, waits, head)
-    .map(ahead => @reached_by.size + ahead.count(sibling => @is_new_lead(waits, sibling)))
-  for at in 0..waits.request_count(head) {
-    if @reached_by.size == full_size { return }
-    @explore(engine, waits, head, waits.request_at(head, at))
+  if hints.ahead_of(engine, waits, head) is some(ahead) {
+    var leads_left: Int = ahead.count(sibling => @is_new_lead(waits, sibling))
+    for at in 0..waits.request_count(head) {
+      if leads_left == 0 { break }
+      leads_left -= @explore(engine, waits, head, waits.request_at(head, at))
+    }
+
+    if leads_left == 0 { return }
+  } else {
+    for at in 0..waits.request_count(head) {
+      _ = @explore(engine, waits, head, waits.request_at(head, at))
+    }
   }
 
-  if @reached_by.size != full_size and @survey_budget > 0 {
-    @survey_budget -= hints.survey(engine, waits, head)
-  }
+  hints.survey(engine, waits, head, edit @survey_budget)
 }
 
-// Adds the siblings of `head` that stand in the way of this request, and have waits of their own.
-fn Search.explore(edit self, engine: Engine, waits: Waits, head: Id, request: Request) {
-  @survey_budget += 1
-  if not @explored.add(request) { return }
+// Adds the siblings of `head` that stand in the way of this request, and are new leads. Returns how
+// many there were.
+fn Search.explore(edit self, engine: Engine, waits: Waits, head: Id, request: Request) -> Int {
+  @survey_budget.earn(1)
+  if not @explored.add(request) { return 0 }
 
   step = waits.first(head, request) else panic("someone in the family made the request")
   holders = engine.blockers(head, request)
-  @survey_budget += holders.size
+  @survey_budget.earn(holders.size)
+  var leads = 0
   for holder in holders {
     sibling = engine.family.sibling_containing(head, holder) else continue
     if not @is_new_lead(waits, sibling) { continue }
     link = Link { step, key: request.key, holder: holder.id }
     @reached_by[sibling] = Edge { from: head, link }
+    leads += 1
   }
+
+  leads
 }
 
+// A sibling can only lead on to a cycle if its family has waits of its own.
 fn Search.is_new_lead(self, waits: Waits, sibling: Id) -> Bool {
   waits.has_any(sibling) and not @reached_by.has(sibling)
 }

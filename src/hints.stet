@@ -1,15 +1,42 @@
 // What's remembered between searches for a deadlock, so that a crowd of waits isn't gone through
 // again for each new one. A hint may lead to a search that finds nothing, but never hides a cycle.
+//
+// The first hint is who has ever held a key that someone has waited for. Any other family is in no
+// cycle, so its waits need no search.
+//
+// The second is a survey, which lists the siblings that may be in one family's way. Thousands of a
+// family's requests often lead to the same few siblings, and a search that has reached all of those
+// can pass over the rest of the requests.
+//
+// A survey is made when a search has gone through all of a family's requests, because there was no
+// survey or because it listed someone who's no longer in the way. Surveys are rationed. A search
+// lists a request's holders just once, but surveys list them again for each family that makes it,
+// which is slow when one crowd waits for another. So a search only makes a survey while its surveys
+// have cost less than the search itself.
+//
+// A survey is dropped once it would save nothing: when it lists more siblings than the family has
+// requests, or has more grants than that to catch up on.
+//
+// None of this hides a cycle. A family with no survey has all its requests explored, and a survey
+// never leaves out a sibling, since there are only two ways for one to get in the way:
+// - The family makes a new request. `note_wait` adds that lock's holders at once.
+// - The sibling's family takes a lock. That may concern a great many surveys, so `note_grant` only
+//   logs it, and `ahead_of` catches up on the log before it answers.
+// A lock that's passed to a parent stays within the families that had it.
 import ./engine { Engine, KeyId, Request }
 import ./family { Id, Span, world }
 import ./waits { Waits }
 
 data Grant { holder: Span, request: Request }
 
-// The siblings that may be in one family's way, as of the first `grants_seen` grants. A new wait is
-// added at once. A grant is only added when the survey is next used, as it may concern a great many
-// families.
+// The siblings that may be in one family's way, as of the first `grants_seen` grants.
 data Survey { ahead: Set<Id>, grants_seen: Size }
+
+// What one search may still spend on surveys, counted in requests and holders gone through.
+pub type SurveyBudget { left: Int }
+
+pub fn SurveyBudget.new() -> SurveyBudget { SurveyBudget { left: 0 } }
+pub fn SurveyBudget.earn(edit self, search_work: Size) { @left += search_work }
 
 pub type Hints {
   transaction_count: Size,
@@ -51,19 +78,17 @@ pub fn Hints.note_grant(edit self, engine: Engine, tx: Id, request: Request) {
   if @grants.size > @transaction_count { @grants.pop_front() }
 }
 
-// Goes through the family's waits, and remembers whom they're for. Returns how many holders it
-// had to list.
-pub fn Hints.survey(edit self, engine: Engine, waits: Waits, head: Id) -> Int {
-  @surveys[head] = Survey { ahead: Set(), grants_seen: @grant_count }
-  var listed = 0
-  for at in 0..waits.request_count(head) {
-    if not @surveys.has(head) { break }
-    holders = engine.blockers(head, waits.request_at(head, at))
-    @add_to_survey(engine, waits, head, holders)
-    listed += holders.size
-  }
+// Surveys the family of `head` afresh, if the search can afford to.
+pub fn Hints.survey(edit self, engine: Engine, waits: Waits, head: Id, edit budget: SurveyBudget) {
+  if budget.left <= 0 { return }
 
-  listed
+  @surveys[head] = Survey { ahead: Set(), grants_seen: @grant_count }
+  for at in 0..waits.request_count(head) {
+    if not @surveys.has(head) { return }
+    holders = engine.blockers(head, waits.request_at(head, at))
+    budget.left -= holders.size
+    @add_to_survey(engine, waits, head, holders)
+  }
 }
 
 // Returns every sibling that's in the way of the family of `head`, and perhaps some that no longer
@@ -85,7 +110,7 @@ pub fn Hints.ahead_of(edit self, engine: Engine, waits: Waits, head: Id) -> List
   @surveys.get(head)?.ahead.keys()
 }
 
-// A survey that outgrows the family's requests would save nothing, so it's dropped.
+// Adds the siblings whose families have these holders, or drops the survey if it grows too long.
 fn Hints.add_to_survey(edit self, engine: Engine, waits: Waits, head: Id, holders: [Span]) {
   for holder in holders {
     sibling = engine.family.sibling_containing(head, holder) else continue
