@@ -30,6 +30,17 @@ pub type Obstacle =
   | original(Id)               // The sibling that the new child would replace is still open.
   | pending_change(child: Id)  // The child's family has a change that the total has to count.
 
+// Returns whether a step is still in the wait that `earlier` started. That lasts even if the
+// holder, the count or the child has changed.
+pub fn Obstacle.continues(self, earlier: Obstacle) -> Bool {
+  match self {
+    :lock(request, _) => earlier is :lock(wanted, _) and wanted == request
+    :required_children(_) => earlier is :required_children(_)
+    :original(_) => earlier is :original(_)
+    :pending_change(_) => earlier is :pending_change(_)
+  }
+}
+
 pub type Outcome =
   | done
   | value(Text?)            // What was read, or the sum.

@@ -182,85 +182,93 @@ fn Run.move_past(edit self, at: StepId) {
   for ancestor in @pending.note_taken(step.tx, at) { @offer(@progress[ancestor].wait?.step) }
 }
 
+// Takes the step, skips it or has it wait.
 fn Run.attempt(edit self, at: StepId) {
   proved require @events.is_empty()
   claim @is_explained_by(old @engine, @events)
   claim if @events.is_empty() { identical(@engine, old @engine) }
 
   step = @script.steps[at]
-  if step.action is :total(prefix) and @engine.family.is_open(step.tx) {
-    @attempt_total(at, prefix)
-    return
+  obstacle = @obstacle(at)
+  if @progress[step.tx].wait is some(wait) and wait.step == at {
+    if obstacle is some(found) and found.continues(wait.obstacle) { return }
+    @stop_waiting(step.tx)
   }
 
-  was_waiting = @progress[step.tx].wait?.step == at
-  if @obstacle(at) is some(obstacle) {
-    if not was_waiting { @start_waiting(at, obstacle) }
-    return
+  if obstacle is some(found) {
+    locks = @totals.lock_passed_keys(edit @engine, step.tx)  // Only a total has any.
+    @conclude(at, :waits(found), locks)
+  } else {
+    locks = @locks_for(step)
+    outcome = if @engine.family.is_open(step.tx) { @perform(at) } else { Outcome.skipped }
+    @conclude(at, outcome, locks)
   }
-
-  if was_waiting { @stop_waiting(step.tx) }
-  outcome = if @engine.family.is_open(step.tx) { @perform(at) } else { Outcome.skipped }
-  holder = @finish(at, outcome)
-  request = step.request() else return
-  @note_grant(step.tx, request)
-  @break_deadlocks_after_grants(holder, [request.key])
 }
 
-// Once no change is pending, takes the total's locks until it has to wait, or else adds up.
-fn Run.attempt_total(edit self, at: StepId, prefix: Str) {
-  proved require at < @script.steps.size and @script.steps[at].action is :total(_)
-  proved require @script.steps[at].tx < @engine.family.size()
-  claim @is_quiet_since(old self)
-  claim if @events.is_empty() { identical(@engine, old @engine) }
+// Returns what the step has to wait for, if anything. All that it changes is a total's place among
+// its keys.
+fn Run.obstacle(edit self, at: StepId) -> Obstacle? {
+  step = @script.steps[at]
+  family = @engine.family
+  if not family.is_open(step.tx) { return none }
 
-  tx = @script.steps[at].tx
-  awaited = @progress[tx].wait?.obstacle
-  if awaited is some(:lock(request, _)) and not @engine.allows(tx, request) { return }
+  match step.action {
+    :begin(child) => {
+      original = try @script.transactions[child].replaces
+      if family.is_open(original) { :original(original) } else { none }
+    }
+    :access(key, access) => @lock_obstacle(step.tx, Request { key, mode: access.mode() })
+    :total(prefix) => @total_obstacle(at, step.tx, prefix)
+    :commit => {
+      awaited = family.awaited_count(step.tx)
+      can_commit = family.failed_child(step.tx) is none
+      if can_commit and awaited > 0 { :required_children(awaited) } else { none }
+    }
+    :abort => none
+  }
+}
+
+fn Run.lock_obstacle(self, tx: Id, request: Request) -> Obstacle? {
+  if @engine.allows(tx, request) { return none }
+  :lock(request, @engine.first_blocker(tx, request))
+}
+
+// A total that's waiting for a lock looks no further until that's free. It then waits for its
+// descendants' earlier changes, and only after those for the first key that it may not read.
+fn Run.total_obstacle(edit self, at: StepId, tx: Id, prefix: Str) -> Obstacle? {
+  if @progress[tx].wait?.obstacle is some(:lock(request, _)) {
+    if @lock_obstacle(tx, request) is some(obstacle) { return obstacle }
+  }
 
   if @pending.first_before(at, tx, prefix) is some(change) {
-    @wait_for_change(at, change)
-    return
+    return :pending_change(@engine.family.child_toward(tx, @script.steps[change].tx))
   }
 
-  @stop_waiting(tx)
-  attempt = @totals.take_locks(edit @engine, tx, prefix)
-  if attempt.wanted is some(request) {
-    for key in attempt.locked { @note_grant(tx, Request { key, mode: :reading }) }
-    @start_waiting(at, :lock(request, @engine.first_blocker(tx, request)))
-    @break_deadlocks_after_grants(tx, attempt.locked)
-    return
+  request = try @totals.first_refused(@engine, tx, prefix)
+  @lock_obstacle(tx, request)
+}
+
+// Returns the locks that a step asks for. A total only asks if its transaction is open.
+fn Run.locks_for(self, step: Step) -> List<Request> {
+  match step.action {
+    :access(key, access) => [Request { key, mode: access.mode() }]
+    :total(prefix) if @engine.family.is_open(step.tx) =>
+      @totals.covered(prefix).map(key => Request { key, mode: :reading })
+    :total(_) | :begin(_) | :commit | :abort => []
   }
-
-  keys = copy @totals.covered(prefix)
-  holder = @finish(at, @perform(at))
-  for key in keys { @note_grant(tx, Request { key, mode: :reading }) }
-  @break_deadlocks_after_grants(holder, keys)
 }
 
-// Has a total wait for a descendant's change, unless it already does. That can't close a cycle, as
-// no descendant waits for an ancestor, and their own waits already count as its family's.
-fn Run.wait_for_change(edit self, at: StepId, change: StepId) {
-  claim @is_quiet_since(old self)
-  claim if @events.is_empty() { identical(@engine, old @engine) }
-
+// Reports what became of the step, and acts on that. `locks` has all that it has just taken.
+fn Run.conclude(edit self, at: StepId, take outcome: Outcome, locks: [Request]) {
   tx = @script.steps[at].tx
-  if @progress[tx].wait?.obstacle is some(:pending_change(_)) { return }
-
-  @stop_waiting(tx)
-  child = @engine.family.child_toward(tx, @script.steps[change].tx)
-  @start_waiting(at, :pending_change(child))
-}
-
-// Reports the step, and fails its transaction if it failed. Returns who has its locks, as one that
-// failed leaves them with the parent, where they can close a cycle too.
-fn Run.finish(edit self, at: StepId, take outcome: Outcome) -> Id {
-  tx = @script.steps[at].tx
-  holder = if outcome is :failed(_) { @engine.family.parent(tx) } else { tx }
+  for lock in locks { @note_grant(tx, lock) }
   if outcome is :failed(cause) { @fail_transaction(tx, cause) }
+  if outcome is :waits(obstacle) { @start_waiting(at, obstacle) } else { @move_past(at) }
+
+  // A step that failed leaves its locks with the parent, where they can close a cycle too.
+  holder = if outcome is :failed(_) { @engine.family.parent(tx) } else { tx }
+  @break_deadlocks_after_grants(holder, locks)
   @events.insert(0, :step(at, outcome))  // The step is reported ahead of what it causes.
-  @move_past(at)
-  holder
 }
 
 fn Run.note_grant(edit self, tx: Id, request: Request) {
@@ -270,52 +278,32 @@ fn Run.note_grant(edit self, tx: Id, request: Request) {
 }
 
 // All of the grants have to have been noted.
-fn Run.break_deadlocks_after_grants(edit self, holder: Id, keys: [KeyId]) {
+fn Run.break_deadlocks_after_grants(edit self, holder: Id, locks: [Request]) {
   claim @is_quiet_since(old self) and @events.size >= old @events.size
 
   var cleared = Set<Id>()  // Breaking a deadlock only removes waits and locks, so they stay clear.
-  for key in keys {
+  for lock in locks {
     while @engine.family.is_open(holder) {
-      cycle =
-        deadlock.after_grant(@engine, @waits, edit @hints, holder, key, edit cleared) else break
+      cycle = deadlock.after_grant(@engine, @waits, edit @hints, holder, lock.key, edit cleared)
+        else break
       @break_deadlock(cycle)
     }
   }
 }
 
-// Returns what the step has to wait for, if anything.
-fn Run.obstacle(self, at: StepId) -> Obstacle? {
-  step = @script.steps[at]
-  family = @engine.family
-  if not family.is_open(step.tx) { return none }
-
-  if step.request() is some(request) and not @engine.allows(step.tx, request) {
-    return :lock(request, @engine.first_blocker(step.tx, request))
-  }
-
-  if step.action is :begin(child) and @script.transactions[child].replaces is some(original) {
-    if family.is_open(original) { return :original(original) }
-  }
-
-  if step.action is :commit and family.failed_child(step.tx) is none {
-    awaited = family.awaited_count(step.tx)
-    if awaited > 0 { return :required_children(awaited) }
-  }
-
-  none
-}
-
 fn Run.start_waiting(edit self, at: StepId, obstacle: Obstacle) {
-  claim @is_quiet_since(old self) and not @events.is_empty()
+  claim @is_quiet_since(old self) and @events.size >= old @events.size
 
-  step = @script.steps[at]
-  @events.push(:step(at, :waits(obstacle)))
-  @progress[step.tx].wait = Wait { step: at, obstacle }
+  tx = @script.steps[at].tx
+  @progress[tx].wait = Wait { step: at, obstacle }
+
+  // Any other wait is for descendants, and can't close a cycle. None of them waits for an ancestor,
+  // and their own waits already count as the family's.
   :lock(request, _) = obstacle else return
-  @waits.add(@engine.family, step.tx, request, at)
-  @hints.note_wait(@engine, @waits, step.tx, request)
-  while @progress[step.tx].wait?.step == at
-      and deadlock.after_wait(@engine, @waits, edit @hints, step.tx, request) is some(cycle) {
+  @waits.add(@engine.family, tx, request, at)
+  @hints.note_wait(@engine, @waits, tx, request)
+  while @progress[tx].wait is not none
+      and deadlock.after_wait(@engine, @waits, edit @hints, tx, request) is some(cycle) {
     @break_deadlock(cycle)
   }
 }

@@ -45,12 +45,6 @@ pub fn Script.add_keys(edit self, keys: [Text]) {
   @keys = known.into_list()
 }
 
-// Returns the lock that the step needs, if it names a key.
-pub fn Step.request(self) -> Request? {
-  :access(key, access) = @action else return none
-  Request { key, mode: access.mode() }
-}
-
 pub type Problem =
   | not_utf8
   | carriage_return

@@ -14,6 +14,7 @@ data Scan {
   next: Size,                  // It has looked at the keys before this,
   again: Heap<Size> = Heap(),  // but has to go back to these,
   writes_seen: Size,           // and to any that come after this many in `Totals.written`.
+  passed: List<Request> = [],  // The locks that it has found free, and has yet to take.
 }
 
 fn Scan.go_back_to(edit self, place: Size) { @again.push(place, (a, b) => a < b) }
@@ -89,31 +90,36 @@ fn Totals.resume_scan(edit self, tx: Id) -> Scan? {
   scan
 }
 
-// How far a total got with its locks. If `wanted` is none, it may read every key that it covers.
-pub data Attempt { locked: List<KeyId>, wanted: Request? }
-
-// Takes the read lock of each key that has a value, as far as the first that `tx` has to wait for.
-// The others are left until it adds up, so that a total that's waiting holds up no new key.
-pub fn Totals.take_locks(edit self, edit engine: Engine, tx: Id, prefix: Str) -> Attempt {
-  claim engine.keeps_versions(old engine)
-
+// Returns the first of the total's locks that `tx` may not take. If there is one, the total has to
+// call `lock_passed_keys` and wait for it.
+pub fn Totals.first_refused(edit self, engine: Engine, tx: Id, prefix: Str) -> Request? {
   var scan = @resume_scan(tx) else @new_scan(prefix)
-  var locked = List<KeyId>()
   while scan.advance() is some(place) {
-    key = @keys[place]
-    request = Request { key, mode: :reading }
+    request = Request { key: @keys[place], mode: :reading }
     if not engine.allows(tx, request) {
       scan.go_back_to(place)
       @scans[tx] = scan
-      return Attempt { locked, wanted: request }
+      return request
     }
 
-    if engine.records[key].newest().value is none { continue }
-    _ = engine.read(tx, key)
-    locked.push(key)
+    // A key with no value is left until it adds up, so that a waiting total holds up no new key.
+    if engine.records[request.key].newest().value is not none { scan.passed.push(request) }
   }
 
-  Attempt { locked, wanted: none }
+  none
+}
+
+// Takes and returns the locks that `first_refused` has just passed for `tx`, if there are any.
+pub fn Totals.lock_passed_keys(edit self, edit engine: Engine, tx: Id) -> List<Request> {
+  claim engine.keeps_versions(old engine)
+
+  edit scan = @scans.get(tx) else return []
+  for lock in scan.passed {
+    if not engine.allows(tx, lock) { panic("nothing has happened since the key was passed") }
+    _ = engine.read(tx, lock.key)
+  }
+
+  replace(edit scan.passed, [])
 }
 
 pub type Sum = number(Int) | not_a_number(at: Size) | overflow
