@@ -44,7 +44,7 @@ pub fn after_grant(
   key: KeyId,
   edit cleared: Set<Id>,
 ) -> List<Link>? {
-  if waits.count(world, key) == 0 { return none }
+  if not waits.is_wanted(key) { return none }
 
   for head in engine.family.lineage(tx) {
     is_wanted_outside = waits.count(engine.family.parent(head), key) > waits.count(head, key)

@@ -78,7 +78,7 @@ pub fn Run.new(script: Script, take values: List<Text?>, retries: Retries = 0) -
     engine,
     causes: Map(),
     setbacks: Setbacks.new(retries),
-    waits: Waits.new(progress.size),
+    waits: Waits.new(progress.size, script.keys.size),
     hints: Hints.new(progress.size),
     progress,
     following,
@@ -373,6 +373,7 @@ fn Run.stop_waiting(edit self, tx: Id) {
 // Offers the earliest reader and writer who could take the key's lock now. It has to be called
 // whenever the key's holders or waiters change.
 fn Run.offer_lock(edit self, key: KeyId) {
+  if not @waits.is_wanted(key) { return }
   for mode in Mode.all {
     request = Request { key, mode }
     if @waits.first(world, request) is none { continue }

@@ -8,19 +8,27 @@ import ./family { Family, Id, world }
 import ./record { Mode }
 import ./script { StepId }
 
-pub type Waits { by_family: List<Map<Request, SortedSet<StepId>>> }
+pub type Waits {
+  by_family: List<Map<Request, SortedSet<StepId>>>,
+  by_key: List<Size>,  // How many steps are waiting for each key.
+}
 
-pub fn Waits.new(transaction_count: Size) -> Waits {
-  Waits { by_family: List.filled_by(transaction_count, _ => Map<Request, SortedSet<StepId>>()) }
+pub fn Waits.new(transaction_count: Size, key_count: Size) -> Waits {
+  Waits {
+    by_family: List.filled_by(transaction_count, _ => Map<Request, SortedSet<StepId>>()),
+    by_key: List<Size>.filled(key_count, 0),
+  }
 }
 
 pub fn Waits.add(edit self, family: Family, tx: Id, request: Request, step: StepId) {
+  @by_key[request.key] += 1
   for head in family.lineage(tx) + [world] {
     _ = @by_family[head].get_or_insert_by(request, () => SortedSet<StepId>.new()).add(step)
   }
 }
 
 pub fn Waits.remove(edit self, family: Family, tx: Id, request: Request, step: StepId) {
+  @by_key[request.key] -= 1
   for head in family.lineage(tx) + [world] {
     edit queue = @by_family[head][request]
     _ = queue.remove(step)
@@ -39,6 +47,7 @@ pub fn Waits.is_only_one(self, head: Id, request: Request) -> Bool {
   @by_family[head].get(request)?.size() == 1
 }
 
+pub fn Waits.is_wanted(self, key: KeyId) -> Bool { @by_key[key] > 0 }
 pub fn Waits.has_any(self, head: Id) -> Bool { not @by_family[head].is_empty() }
 
 // These give the locks that `head` and its descendants are waiting for.
