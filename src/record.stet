@@ -69,35 +69,38 @@ pub fn Record.allows(self, tx: Span, mode: Mode) -> Bool {
   @heir(mode) is some(heir) and heir.contains(tx)
 }
 
-// Returns the holders whose locks keep `tx` from taking this one.
-pub fn Record.blockers(self, tx: Span, mode: Mode) -> List<Span> {
-  var found = List<Span>()
+// Shows `visit` each holder whose lock keeps `tx` from taking this one, while it returns true.
+fn Record.visit_blockers(self, tx: Span, mode: Mode, visit: fn(Span) -> Bool) {
   for version in @versions {
-    if not version.owner.contains(tx) { found.push(version.owner) }
+    if not version.owner.contains(tx) and not visit(version.owner) { return }
   }
 
   if mode is :writing {
     for reader in @readers {
-      if not reader.contains(tx) { found.push(reader) }
+      if not reader.contains(tx) and not visit(reader) { return }
     }
   }
+}
+
+pub fn Record.blockers(self, tx: Span, mode: Mode) -> List<Span> {
+  var found = List<Span>()
+  @visit_blockers(tx, mode, holder => {
+    found.push(holder)
+    true
+  })
 
   found
 }
 
 // Returns the first of the `blockers`, without going through the rest.
 pub fn Record.first_blocker(self, tx: Span, mode: Mode) -> Span? {
-  for version in @versions {
-    if not version.owner.contains(tx) { return version.owner }
-  }
+  var first: Span? = none
+  @visit_blockers(tx, mode, holder => {
+    first = holder
+    false
+  })
 
-  if mode is :writing {
-    for reader in @readers {
-      if not reader.contains(tx) { return reader }
-    }
-  }
-
-  none
+  first
 }
 
 // Takes the read lock, and returns the value that `tx` sees.
