@@ -6,11 +6,12 @@ import ./engine { Engine, KeyId, Request }
 import ./family { Id }
 import ./script { Script }
 
-// How far a waiting total has got, so that it needn't go through all its keys after each wait. They
-// have the places `first..end` in `Totals.keys`.
+// The places in `Totals.keys` of the keys under one prefix.
+data KeyRange { first: Size, end: Size }
+
+// How far a waiting total has got, so that it needn't go through all its keys after each wait.
 data Scan {
-  first: Size,
-  end: Size,
+  range: KeyRange,
   next: Size,                  // It has looked at the keys before this,
   again: Heap<Size> = Heap(),  // but has to go back to these,
   writes_seen: Size,           // and to any that come after this many in `Totals.written`.
@@ -22,7 +23,7 @@ fn Scan.go_back_to(edit self, place: Size) { @again.push(place, (a, b) => a < b)
 // Returns the first place that it has yet to look at.
 fn Scan.advance(edit self) -> Size? {
   if @again.pop((a, b) => a < b) is some(place) { return place }
-  if @next == @end { return none }
+  if @next == @range.end { return none }
   @next += 1
   @next - 1
 }
@@ -57,16 +58,16 @@ pub fn Totals.new(script: Script, values: [Text?]) -> Totals {
   Totals { names: script.keys, keys, places }
 }
 
-fn Totals.new_scan(self, prefix: Str) -> Scan {
+fn Totals.range_of(self, prefix: Str) -> KeyRange {
   first = @keys.partition_point(key => @names[key] < prefix)
   count = @keys[first..].partition_point(key => @names[key].starts_with(prefix))
-  Scan { first, end: first + count, next: first, writes_seen: @written.size }
+  KeyRange { first, end: first + count }
 }
 
 // Returns the keys that a total of the prefix covers, in order.
 pub fn Totals.covered(self, prefix: Str) -> [KeyId] {
-  scan = @new_scan(prefix)
-  @keys[scan.first..scan.end]
+  range = @range_of(prefix)
+  @keys[range.first..range.end]
 }
 
 // Has to be called whenever a key is written, which is all that can give it a value or a holder to
@@ -78,13 +79,18 @@ pub fn Totals.note_write(edit self, key: KeyId) {
 // Has to be called when `tx` loses its locks.
 pub fn Totals.forget(edit self, tx: Id) { @scans.swap_remove(tx) }
 
+fn Totals.new_scan(self, prefix: Str) -> Scan {
+  range = @range_of(prefix)
+  Scan { range, next: range.first, writes_seen: @written.size }
+}
+
 // Takes up the transaction's scan, unless a new one would be less work than catching up.
 fn Totals.resume_scan(edit self, tx: Id) -> Scan? {
   var scan = try @scans.swap_remove(tx)
   unseen = @written[replace(edit scan.writes_seen, @written.size)..]
-  if unseen.size > scan.next - scan.first { return none }
+  if unseen.size > scan.next - scan.range.first { return none }
   for place in unseen {
-    if scan.first <= place < scan.next { scan.go_back_to(place) }
+    if scan.range.first <= place < scan.next { scan.go_back_to(place) }
   }
 
   scan
