@@ -3,7 +3,7 @@ import io
 import system
 import ./batch { Batch }
 import ./schedule { Run }
-import ./script { Mistake, Script }
+import ./script { Mistake, Script, parse }
 import ./setbacks { Retries }
 import ./store { Change, Store }
 
@@ -31,7 +31,7 @@ data Sizes {
 
 fn read_script(file: cli.FileOrDash) -> Script {
   source = io.reader_or_stdin(file.path()).read_all() catch e { fail Failure.bad_script("{e}") }
-  script.parse(source) catch Mistake(mistake) {
+  parse(source) catch Mistake(mistake) {
     fail Failure.bad_script("line {mistake.line}: {mistake.problem.message()}")
   }
 }
@@ -64,7 +64,7 @@ fn save_and_print(edit database: Store, keys: [Text], part: Batch) {
   print(part.text)
 }
 
-fn run_script(folder: Path, take steps: Script, retries: Retries, sizes: Sizes) {
+fn run_script(folder: Path, take script: Script, retries: Retries, sizes: Sizes) {
   claim never uses print except [save_and_print]
   claim never uses Store.save except [save_and_print]
   claim never uses Run.advance except [batch.next]
@@ -77,30 +77,30 @@ fn run_script(folder: Path, take steps: Script, retries: Retries, sizes: Sizes) 
   }
 
   database.set_checkpoint_size(sizes.checkpoint_bytes)
-  if not steps.prefixes.is_empty() {
-    stored = database.keys_where(key => steps.is_totaled(key))
-    steps.add_keys(stored)
+  if not script.prefixes.is_empty() {
+    stored = database.keys_where(key => script.is_totaled(key))
+    script.add_keys(stored)
   }
 
-  run_batches(edit database, steps, retries, sizes.batch_bytes)
+  run_batches(edit database, script, retries, sizes.batch_bytes)
 }
 
-fn run_batches(edit database: Store, steps: Script, retries: Retries, batch_bytes: Int) {
+fn run_batches(edit database: Store, script: Script, retries: Retries, batch_bytes: Int) {
   // No batch is passed over, and none follows one that couldn't be saved.
   claim before save_and_print(_, keys, part) {
-    keys == steps.keys
+    keys == script.keys
       and save_and_print never failed
       and batch.next.calls.size == save_and_print.calls.size + 1
       and last batch.next returned latest
       and identical(latest, part)
   }
 
-  var run = Run.new(steps, steps.keys.map(key => database.get(key)), retries)
+  var run = Run.new(script, script.keys.map(key => database.get(key)), retries)
   loop {
     invariant batch.next.calls.size == save_and_print.calls.size
 
     part = batch.next(edit run, batch_bytes)
-    save_and_print(edit database, steps.keys, part)
+    save_and_print(edit database, script.keys, part)
     if part.is_last { return }
   }
 }

@@ -11,12 +11,12 @@ import server/wal
 pub data Change { key: Text, value: Text? }
 
 // One record of the log, which a crash keeps whole or not at all.
-data Batch {
+data LogEntry {
   changes: List<Change>,
   last_save: Int = 0,  // The save that this record completes, or 0 for none.
 }
 
-Batch is Bytes { is_saved = true }
+LogEntry is Bytes { is_saved = true }
 
 const log_name = "log"
 const note_name = "last_save"
@@ -78,12 +78,12 @@ pub fn Store.keys_where(self, is_wanted: fn(Str) -> Bool) -> List<Text> {
 pub fn Store.save(edit self, take changes: List<Change>) {
   claim if succeeds { wal.BlockingLog.append returned _ }
   claim before wal.BlockingLog.append(_, record) {
-    bytes.try_decode<Batch>(record) is some(saved) and saved.changes == old changes
+    bytes.try_decode<LogEntry>(record) is some(saved) and saved.changes == old changes
   }
 
-  batch = Batch { changes, last_save: @contents.last_save + 1 }
-  @log.append(bytes.encode(batch))
-  apply(edit @contents, batch)
+  entry = LogEntry { changes, last_save: @contents.last_save + 1 }
+  @log.append(bytes.encode(entry))
+  apply(edit @contents, entry)
   note_last_save(@folder, @contents.last_save)
   @log.checkpoint_if_due(put => dump(@contents, put))
 }
@@ -105,14 +105,14 @@ fn check_complete(folder: Path, contents: Contents) {
 }
 
 fn replay(edit contents: Contents, record: [u8]) -> Bool {
-  batch = bytes.try_decode<Batch>(record) else return false
-  apply(edit contents, batch)
+  entry = bytes.try_decode<LogEntry>(record) else return false
+  apply(edit contents, entry)
   true
 }
 
-fn apply(edit contents: Contents, take batch: Batch) {
-  contents.last_save = batch.last_save
-  for change in take batch.changes {
+fn apply(edit contents: Contents, take entry: LogEntry) {
+  contents.last_save = entry.last_save
+  for change in take entry.changes {
     Change { key, value } = take change
     match take value {
       some(text) => contents.values.put(key, text)
@@ -122,15 +122,15 @@ fn apply(edit contents: Contents, take batch: Batch) {
 }
 
 fn dump(contents: Contents, put: fn([u8])) {
-  var batch = Batch { changes: [] }
+  var entry = LogEntry { changes: [] }
   for key, value in contents.values {
-    batch.changes.push(Change { key, value })
-    if batch.changes.size == keys_per_checkpoint_record {
-      put(bytes.encode(batch))
-      batch.changes.clear()
+    entry.changes.push(Change { key, value })
+    if entry.changes.size == keys_per_checkpoint_record {
+      put(bytes.encode(entry))
+      entry.changes.clear()
     }
   }
 
-  batch.last_save = contents.last_save
-  put(bytes.encode(batch))
+  entry.last_save = contents.last_save
+  put(bytes.encode(entry))
 }

@@ -111,12 +111,12 @@ test "a save stands even if it can't be noted" {
   expect not Fs.files.has("db/last_save") and read_all("db").get("key0") == "kept"
 }
 
-data UnnumberedBatch { changes: List<Change> }
-UnnumberedBatch is Bytes
+data UnnumberedEntry { changes: List<Change> }
+UnnumberedEntry is Bytes
 
 test "a store from before saves were numbered is still read, and added to" {
   var log = wal.open_blocking("db", log_name, _ => true)
-  log.append(bytes.encode(UnnumberedBatch { changes: numbered(2, "old") }))
+  log.append(bytes.encode(UnnumberedEntry { changes: numbered(2, "old") }))
   wal.ended(log)
   _ = take log
 
@@ -126,9 +126,9 @@ test "a store from before saves were numbered is still read, and added to" {
   expect read_all("db") == Map.of_pairs([("key0", "new"), ("key1", "old")])
 }
 
-test "a record that isn't a batch is refused, and not passed over" {
+test "a record that isn't an entry is refused, and not passed over" {
   var log = wal.open_blocking("db", log_name, _ => true)
-  log.append("not a batch")
+  log.append("not an entry")
   wal.ended(log)
   _ = take log
 
