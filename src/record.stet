@@ -195,17 +195,6 @@ pub fn Record.pass_up(edit self, child: Span, parent: Span) -> Bool {
   require @newest().owner.id < child.id or @newest().owner == child
   proved require @has_none_below(child)
   claim result == ((old self).newest().owner == child)
-  claim if result {
-    @newest() == Version { owner: parent, value: (old self).newest().value }
-  } else {
-    @versions == old @versions
-  }
-
-  claim every version in @versions {
-    version.owner == parent or (version.owner.id != child.id and (old @versions).has(version))
-  }
-
-  claim if parent.id != world { @versions[0] == (old @versions)[0] }
   claim @is_passed_up(old self, child, parent)
 
   _ = @pass_read_lock(child, parent)
