@@ -7,34 +7,62 @@ import server/scenarios {
   CommandResult, check_all_or_nothing, check_concurrent, run_command, start_command,
 }
 
-const one_root = "begin a\nadd a k 1\ncommit a\n"
+pub const one_root = "begin a\nadd a k 1\ncommit a\n"
 
-fn with_tool(scene: fn()) {
+pub fn with_tool(scene: fn()) {
   scenarios.run(main, autostart: false, files: [("one.txt", one_root)], scene)
 }
 
-// Runs the script that the transcript quotes, and expects the transcript as its
-// output.
-fn expect_transcript(transcript: Str, command: Str = "run") {
-  // The first save to a new store prints a notice.
-  expect run_command("run db one.txt").stderr.contains("a new empty one was created")
-  expect_next_transcript(transcript, command)
+// Runs a program that saves each root by itself, and makes a checkpoint whenever the log lets it.
+pub fn with_small_sizes(scene: fn()) {
+  sizes = Sizes { batch_bytes: 1, checkpoint_bytes: 1 }
+  scenarios.run(() => run_command_line(sizes), autostart: false, scene)
 }
 
-// The same, on the store as it stands.
-fn expect_next_transcript(transcript: Str, command: Str = "run") {
+// Runs a script on the store `db`, and returns what it prints.
+pub fn run_lines(lines: [Str], options: Str = "") -> Text {
+  result = run_command("run {options} db -", input: lines.join("\n"))
+  expect result.exit_code == 0
+  result.stdout
+}
+
+// Expects `show` to list just these keys and values.
+pub fn expect_stored(values: Map<Text, Text>) {
+  listing = values.map((key, value) => "{key} {value}\n").sorted().join("")
+  expect run_command("show db") == CommandResult { stdout: listing }
+}
+
+// Runs the script that `printed` quotes, and expects just that as its output. The script `earlier`
+// makes the store, and `shown` is what `show` has to list afterwards.
+pub fn expect_transcript(
+  options: Str = "",
+  earlier: Str = one_root,
+  shown: Str? = none,
+  printed: Str,
+) {
+  with_tool(() => {
+    // The first save to a new store prints a notice.
+    first = run_command("run db -", input: earlier)
+    expect first.exit_code == 0 and first.stderr.contains("a new empty one was created")
+
+    expect run_command("run {options} db -", input: quoted_script(printed))
+      == CommandResult { stdout: "{printed}\n" }
+    if shown is some(stdout) { expect run_command("show db") == CommandResult { stdout } }
+  })
+}
+
+fn quoted_script(transcript: Str) -> Text {
   var lines = Map<Int, Text>()
   for line in transcript.lines() {
     (number, some(rest)) = line.cut_text(": ") else continue
     if number.to_int() is some(at) { lines[at] = rest.cut_text(" -> ").0 }
   }
 
-  source = List.filled_by(lines.size, at => lines[at + 1]).join("\n")
-  expect run_command("{command} db -", input: source) == CommandResult { stdout: "{transcript}\n" }
+  List.filled_by(lines.size, at => lines[at + 1]).join("\n")
 }
 
 test "a write reaches siblings at the child's commit, and outsiders at the root's" with scenarios {
-  with_tool(() => expect_transcript("""
+  expect_transcript(printed: """
     1: begin ship -> ok
     2: begin ship/books -> ok
     3: begin ship/toys -> ok
@@ -55,11 +83,11 @@ test "a write reaches siblings at the child's commit, and outsiders at the root'
         books: committed
         toys: committed
       audit: failed, as it was still open when the script ended
-    """))
+    """)
 }
 
 test "a failed required child sinks its parent, and a failed optional one doesn't" with scenarios {
-  with_tool(() => expect_transcript("""
+  expect_transcript(printed: """
     1: begin ship -> ok
     2: write ship status new -> ok
     3: begin ship/toys optional -> ok
@@ -81,11 +109,11 @@ test "a failed required child sinks its parent, and a failed optional one doesn'
           scan: discarded with its parent
           licence: failed, as a check of licence found no value
             appeal: never began
-    """))
+    """)
 }
 
 test "a parent commits without an optional child that's open" with scenarios {
-  with_tool(() => expect_transcript("""
+  expect_transcript(printed: """
     1: begin ship -> ok
     2: begin ship/extra optional -> ok
     3: write ship/extra note half done -> ok
@@ -100,11 +128,11 @@ test "a parent commits without an optional child that's open" with scenarios {
       ship: committed
         extra (optional): failed, as it was still open when its parent committed
       audit: failed, as the script aborted it
-    """))
+    """)
 }
 
 test "a deadlock through family ties costs only an optional parcel" with scenarios {
-  with_tool(() => expect_transcript("""
+  expect_transcript(printed: """
     1: begin east -> ok
     2: begin west -> ok
     3: write east dock east -> ok
@@ -128,11 +156,11 @@ test "a deadlock through family ties costs only an optional parcel" with scenari
           scan: discarded with its parent
       west: committed
         books: committed
-    """))
+    """)
 }
 
 test "waits in tiers aren't a deadlock" with scenarios {
-  with_tool(() => expect_transcript("""
+  expect_transcript(printed: """
     1: begin a0 -> ok
     2: read a0 rate -> no value
     3: begin b0 -> ok
@@ -156,11 +184,11 @@ test "waits in tiers aren't a deadlock" with scenarios {
       b0: committed
       c0: committed
       z: committed
-    """))
+    """)
 }
 
 test "a replacement waits for its original, and begins only if that fails" with scenarios {
-  with_tool(() => expect_transcript("""
+  expect_transcript(printed: """
     1: begin ship -> ok
     2: begin ship/xray optional -> ok
     3: write ship/xray result blurred -> ok
@@ -179,11 +207,11 @@ test "a replacement waits for its original, and begins only if that fails" with 
         xray (optional): failed, as the script aborted it
         dog (optional, replaces xray): committed
         hand (replaces dog): never began
-    """))
+    """)
 }
 
 test "an optional child that's never ended doesn't sink its root" with scenarios {
-  with_tool(() => expect_transcript("""
+  expect_transcript(printed: """
     1: begin a -> ok
     2: begin a/o optional -> ok
     3: begin a/r -> ok
@@ -204,11 +232,11 @@ test "an optional child that's never ended doesn't sink its root" with scenarios
         o (optional): failed, as it was still open when the script ended
         r: committed
       b: committed
-    """))
+    """)
 }
 
-test "nor does one that a replacement is waiting for" with scenarios {
-  with_tool(() => expect_transcript("""
+test "an optional child that's never ended is given up for its replacement" with scenarios {
+  expect_transcript(printed: """
     1: begin a -> ok
     2: begin a/xray optional -> ok
     3: begin a/xray/scan -> ok
@@ -232,12 +260,12 @@ test "nor does one that a replacement is waiting for" with scenarios {
           scan: discarded with its parent
         dog (optional, replaces xray): failed, as it was still open when the script ended
         hand (replaces dog): committed
-    """))
+    """)
 }
 
 test "optional children are given up one at a time, and only if their root has a commit"
     with scenarios {
-  with_tool(() => expect_transcript("""
+  expect_transcript(printed: """
     1: begin a -> ok
     2: begin a/o optional -> ok
     3: write a/o x 1 -> ok
@@ -274,7 +302,7 @@ test "optional children are given up one at a time, and only if their root has a
         first (optional): failed, as it was still open when the script ended
         second (optional): failed, as it was still open when its parent committed
         r: committed
-    """))
+    """)
 }
 
 test "a replacement is required unless it says otherwise" with scenarios {
@@ -292,7 +320,7 @@ test "a replacement is required unless it says otherwise" with scenarios {
 }
 
 test "a sum that can't be made fails its transaction" with scenarios {
-  with_tool(() => expect_transcript("""
+  expect_transcript(printed: """
     1: begin a -> ok
     2: add a n 9223372036854775807 -> "9223372036854775807"
     3: add a n 1 -> failed: n would overflow
@@ -303,7 +331,7 @@ test "a sum that can't be made fails its transaction" with scenarios {
     Outcome
       a: failed, as n would overflow
       b: failed, as n isn't a 64-bit whole number
-    """))
+    """)
 }
 
 test "a script that can't be read exits with 2, and none of it runs" with scenarios {
@@ -335,12 +363,6 @@ test "lost output exits with 3" with scenarios {
     process.close_output()
     expect process.wait_for_exit(1m) == 3
   })
-}
-
-fn run_lines(lines: [Str], command: Str = "run") -> Text {
-  result = run_command("{command} db -", input: lines.join("\n"))
-  expect result.exit_code == 0
-  result.stdout
 }
 
 test "only what roots commit is there for the next run" with scenarios {
@@ -410,7 +432,7 @@ test "what a failed check saw stays true, whether or not its parent has read it"
 }
 
 test "two roots can't each take what the other's check ruled out" with scenarios {
-  with_tool(() => expect_transcript("""
+  expect_transcript(printed: """
     1: begin a -> ok
     2: begin b -> ok
     3: begin a/o optional -> ok
@@ -437,12 +459,12 @@ test "two roots can't each take what the other's check ruled out" with scenarios
       b: failed, as it lost a deadlock
         o (optional): failed, as a check of y found no value
         r (replaces o): discarded with its parent
-    """))
+    """)
 }
 
 test "a failed commit passes on its own and its children's read locks, and no write lock"
     with scenarios {
-  with_tool(() => expect_transcript("""
+  expect_transcript(printed: """
     1: begin a -> ok
     2: begin b -> ok
     3: begin c -> ok
@@ -472,11 +494,11 @@ test "a failed commit passes on its own and its children's read locks, and no wr
         r (replaces o): committed
       b: committed
       c: committed
-    """))
+    """)
 }
 
 test "a failed check's lock can close a cycle" with scenarios {
-  with_tool(() => expect_transcript("""
+  expect_transcript(printed: """
     1: begin a -> ok
     2: begin b -> ok
     3: begin c -> ok
@@ -502,11 +524,11 @@ test "a failed check's lock can close a cycle" with scenarios {
         o (optional): failed, as a check of x found no value
       b: failed, as it lost a deadlock
       c: committed
-    """))
+    """)
 }
 
 test "a failed add passes on a read lock, and an abort passes on nothing" with scenarios {
-  with_tool(() => expect_transcript("""
+  expect_transcript(printed: """
     1: begin s -> ok
     2: write s quota closed -> ok
     3: commit s -> saved
@@ -530,11 +552,11 @@ test "a failed add passes on a read lock, and an abort passes on nothing" with s
         o (optional): failed, as the script aborted it
         p (optional): failed, as quota isn't a 64-bit whole number
       b: committed
-    """))
+    """)
 }
 
 test "a failed check's lock is lost if the parent that has it loses a deadlock" with scenarios {
-  with_tool(() => expect_transcript("""
+  expect_transcript(printed: """
     1: begin a -> ok
     2: begin b -> ok
     3: begin a/o optional -> ok
@@ -556,15 +578,11 @@ test "a failed check's lock is lost if the parent that has it loses a deadlock" 
         o (optional): failed, as it lost a deadlock
           c: failed, as a check of x found no value
       b: committed
-    """))
-}
-
-fn expect_with_retries(retries: Int, transcript: Str) {
-  with_tool(() => expect_transcript(transcript, "run --retries {retries}"))
+    """)
 }
 
 test "a root that's set back starts again on the line of its commit" with scenarios {
-  expect_with_retries(3, """
+  expect_transcript(options: "--retries 3", printed: """
     1: begin a -> ok
     2: begin b -> ok
     3: begin a/o optional -> ok
@@ -595,7 +613,7 @@ test "a root that's set back starts again on the line of its commit" with scenar
 }
 
 test "parcels of one consignment are set back, and not their root" with scenarios {
-  expect_with_retries(1, """
+  expect_transcript(options: "--retries 1", printed: """
     1: begin s -> ok
     2: begin s/p -> ok
     3: begin s/q -> ok
@@ -623,7 +641,7 @@ test "parcels of one consignment are set back, and not their root" with scenario
 }
 
 test "a second try reads afresh, and may need no replacement" with scenarios {
-  expect_with_retries(1, """
+  expect_transcript(options: "--retries 1", printed: """
     1: begin a -> ok
     2: begin b -> ok
     3: write a fee 2 -> ok
@@ -658,7 +676,7 @@ test "a second try reads afresh, and may need no replacement" with scenarios {
 }
 
 test "a rival with no retry left is passed over" with scenarios {
-  expect_with_retries(1, """
+  expect_transcript(options: "--retries 1", printed: """
     1: begin a -> ok
     2: begin b -> ok
     3: begin c -> ok
@@ -693,7 +711,7 @@ test "a rival with no retry left is passed over" with scenarios {
 }
 
 test "a replacement waits for an original that's set back" with scenarios {
-  expect_with_retries(1, """
+  expect_transcript(options: "--retries 1", printed: """
     1: begin s -> ok
     2: begin s/p -> ok
     3: begin s/o optional -> ok
@@ -723,7 +741,7 @@ test "a replacement waits for an original that's set back" with scenarios {
 }
 
 test "starting again waits for every other rival to commit or fail" with scenarios {
-  expect_with_retries(2, """
+  expect_transcript(options: "--retries 2", printed: """
     1: begin a -> ok
     2: begin b -> ok
     3: begin c -> ok
@@ -752,7 +770,7 @@ test "starting again waits for every other rival to commit or fail" with scenari
 }
 
 test "once no rival has a retry left, a deadlock has a victim" with scenarios {
-  expect_with_retries(1, """
+  expect_transcript(options: "--retries 1", printed: """
     1: begin a -> ok
     2: begin b -> ok
     3: begin c -> ok
@@ -801,7 +819,7 @@ test "once no rival has a retry left, a deadlock has a victim" with scenarios {
 }
 
 test "an abort before starting again skips even the steps that had run" with scenarios {
-  expect_with_retries(1000, """
+  expect_transcript(options: "--retries 1000", printed: """
     1: begin a -> ok
     2: begin b -> ok
     3: begin b/p -> ok
@@ -828,7 +846,7 @@ test "an abort before starting again skips even the steps that had run" with sce
 }
 
 test "a parent's commit discards an optional child that's set back" with scenarios {
-  expect_with_retries(1, """
+  expect_transcript(options: "--retries 1", printed: """
     1: begin s -> ok
     2: begin s/p optional -> ok
     3: begin s/o optional -> ok
@@ -855,7 +873,7 @@ test "a parent's commit discards an optional child that's set back" with scenari
 
 test "a rival that's never ended is given up if it's optional, and the other starts again"
     with scenarios {
-  expect_with_retries(1, """
+  expect_transcript(options: "--retries 1", printed: """
     1: begin s -> ok
     2: begin s/o optional -> ok
     3: begin s/p -> ok
@@ -882,7 +900,7 @@ test "a rival that's never ended is given up if it's optional, and the other sta
 }
 
 test "a root that's set back is lost with a rival root that's never ended" with scenarios {
-  expect_with_retries(1, """
+  expect_transcript(options: "--retries 1", printed: """
     1: begin a -> ok
     2: begin b -> ok
     3: begin b/o optional -> ok
@@ -916,7 +934,7 @@ test "a saved consignment adds each duty once, and with enough retries all are s
   with_tool(() => {
     for retries in [1, 1000] {
       lines = random_scripts.generate_sound(edit rng)
-      printed = run_lines([random_scripts.source(lines)], "run --retries {retries}")
+      printed = run_lines([random_scripts.source(lines)], "--retries {retries}")
       if retries == 1000 { expect not printed.contains("failed") }
       for line in lines {
         :add(key, amount) = line.verb else continue
@@ -925,8 +943,7 @@ test "a saved consignment adds each duty once, and with enough retries all are s
         if saves == 1 { totals.get_or_insert(key, 0) += amount }
       }
 
-      listing = totals.map((key, total) => "{key} {total}\n").sorted().join("")
-      expect run_command("show db") == CommandResult { stdout: listing }
+      expect_stored(Map.of_pairs(totals.map((key, total) => (copy key, "{total}"))))
     }
   })
 }
@@ -958,7 +975,7 @@ test "retries that aren't a whole number from 0 to 1000 exit with 2, and change 
 }
 
 test "a total adds up the keys under its prefix, and one that equals it" with scenarios {
-  with_tool(() => expect_transcript("""
+  expect_transcript(printed: """
     1: begin s -> ok
     2: begin s/p -> ok
     3: begin s/q -> ok
@@ -978,114 +995,107 @@ test "a total adds up the keys under its prefix, and one that equals it" with sc
       s: committed
         p: committed
         q: committed
-    """))
+    """)
 }
 
-// Runs `scene` on a store in which parcels 9 and 10 have these duties.
-fn with_duties(nine: Int, ten: Int, scene: fn()) {
-  with_tool(() => {
-    _ = run_lines([
-      "begin s",
-      "write s duty:s:9 {nine}",
-      "write s duty:s:10 {ten}",
-      "write s duty:t -5",
-      "write s duty 100",
-      "commit s",
-    ])
-    scene()
-  })
+// Returns a script that stores these duties for parcels 9 and 10, among others.
+fn duties(nine: Int, ten: Int) -> Text {
+  """
+    begin s
+    write s duty:s:9 {nine}
+    write s duty:s:10 {ten}
+    write s duty:t -5
+    write s duty 100
+    commit s
+    """
 }
 
 test "a total counts stored keys that the script never names, as its transaction sees them"
     with scenarios {
-  with_duties(30, 12, () => {
-    expect_next_transcript("""
-      1: begin a -> ok
-      2: total a duty: -> "37"
-      3: write a duty:s:9 +040 -> ok
-      4: begin a/o optional -> ok
-      5: add a/o duty:s:9 1000 -> "1040"
-      6: total a/o duty: -> "1047"
-      7: abort a/o -> ok
-      8: begin a/c -> ok
-      9: delete a/c duty:t -> ok
-      10: total a/c duty: -> "52"
-      11: commit a/c -> passed to a
-      12: abort a -> ok
-      13: begin b -> ok
-      14: total b duty: -> "37"
-      15: commit b -> saved
+  expect_transcript(earlier: duties(30, 12), printed: """
+    1: begin a -> ok
+    2: total a duty: -> "37"
+    3: write a duty:s:9 +040 -> ok
+    4: begin a/o optional -> ok
+    5: add a/o duty:s:9 1000 -> "1040"
+    6: total a/o duty: -> "1047"
+    7: abort a/o -> ok
+    8: begin a/c -> ok
+    9: delete a/c duty:t -> ok
+    10: total a/c duty: -> "52"
+    11: commit a/c -> passed to a
+    12: abort a -> ok
+    13: begin b -> ok
+    14: total b duty: -> "37"
+    15: commit b -> saved
 
-      Outcome
-        a: failed, as the script aborted it
-          o (optional): failed, as the script aborted it
-          c: discarded with its parent
-        b: committed
-      """)
-  })
+    Outcome
+      a: failed, as the script aborted it
+        o (optional): failed, as the script aborted it
+        c: discarded with its parent
+      b: committed
+    """)
 }
 
 test "a total waits for each key in the order of their bytes, and keeps its locks" with scenarios {
-  with_duties(30, 12, () => {
-    expect_next_transcript("""
-      1: begin a -> ok
-      2: begin b -> ok
-      3: begin audit -> ok
-      4: begin c -> ok
-      5: add a duty:s:9 1 -> "31"
-      6: add b duty:s:10 500 -> "512"
-      7: total audit duty:s: -> waits for b
-      8: abort b -> ok
-      7: total audit duty:s: -> waits for a
-      9: commit a -> saved
-      7: total audit duty:s: -> "43"
-      10: read c duty:s:10 -> "12"
-      11: add c duty:s:10 2 -> waits for audit
-      13: commit audit -> saved
-      11: add c duty:s:10 2 -> "14"
-      12: commit c -> saved
+  expect_transcript(earlier: duties(30, 12), printed: """
+    1: begin a -> ok
+    2: begin b -> ok
+    3: begin audit -> ok
+    4: begin c -> ok
+    5: add a duty:s:9 1 -> "31"
+    6: add b duty:s:10 500 -> "512"
+    7: total audit duty:s: -> waits for b
+    8: abort b -> ok
+    7: total audit duty:s: -> waits for a
+    9: commit a -> saved
+    7: total audit duty:s: -> "43"
+    10: read c duty:s:10 -> "12"
+    11: add c duty:s:10 2 -> waits for audit
+    13: commit audit -> saved
+    11: add c duty:s:10 2 -> "14"
+    12: commit c -> saved
 
-      Outcome
-        a: committed
-        b: failed, as the script aborted it
-        audit: committed
-        c: committed
-      """)
-  })
+    Outcome
+      a: committed
+      b: failed, as the script aborted it
+      audit: committed
+      c: committed
+    """)
 }
 
 test "a total that's set back counts each key once" with scenarios {
-  with_duties(31, 14, () => {
-    expect_next_transcript(
-      """
-        1: begin a -> ok
-        2: begin audit -> ok
-        3: add a duty:s:9 -4 -> "27"
-        4: total audit duty:s: -> waits for a
-        5: add a duty:s:10 4 -> waits for audit
-        deadlock: a wants duty:s:10 from audit; audit wants duty:s:9 from a
-        audit is set back
-        5: add a duty:s:10 4 -> "18"
-        7: commit a -> saved
-        audit starts again
-        4: total audit duty:s: -> "45"
-        6: commit audit -> saved
+  expect_transcript(
+    options: "--retries 1",
+    earlier: duties(31, 14),
+    shown: last_duties,
+    printed: """
+      1: begin a -> ok
+      2: begin audit -> ok
+      3: add a duty:s:9 -4 -> "27"
+      4: total audit duty:s: -> waits for a
+      5: add a duty:s:10 4 -> waits for audit
+      deadlock: a wants duty:s:10 from audit; audit wants duty:s:9 from a
+      audit is set back
+      5: add a duty:s:10 4 -> "18"
+      7: commit a -> saved
+      audit starts again
+      4: total audit duty:s: -> "45"
+      6: commit audit -> saved
 
-        Outcome
-          a: committed
-          audit (set back 1 time): committed
-        """,
-      "run --retries 1",
-    )
-    expect run_command("show db") == CommandResult { stdout: last_duties }
-  })
+      Outcome
+        a: committed
+        audit (set back 1 time): committed
+      """,
+  )
 }
 
 const last_duties = "duty 100\nduty:s:10 18\nduty:s:9 27\nduty:t -5\n"
 
 test "a total with more than a prefix is a mistake, and none of the script runs" with scenarios {
   source = "begin a\nwrite a duty 0\ncommit a\nbegin b\ntotal b duty: 40\ncommit b\n"
-  with_duties(27, 18, () => {
+  with_tool(() => {
+    _ = run_lines([duties(27, 18)])
     stderr = "clearance: line 5: expected total NAME PREFIX\n"
     expect run_command("run db -", input: source) == CommandResult { exit_code: 2, stderr }
     expect run_command("show db") == CommandResult { stdout: last_duties }
@@ -1093,7 +1103,7 @@ test "a total with more than a prefix is a mistake, and none of the script runs"
 }
 
 test "a total fails at the first value that isn't a number" with scenarios {
-  with_tool(() => expect_transcript("""
+  expect_transcript(printed: """
     1: begin z -> ok
     2: write z fee:1 7 -> ok
     3: write z fee:2 waived -> ok
@@ -1113,11 +1123,11 @@ test "a total fails at the first value that isn't a number" with scenarios {
       s: committed
         o (optional): failed, as fee:2 isn't a 64-bit whole number
         h (replaces o): committed
-    """))
+    """)
 }
 
 test "a total fails if its running sum overflows" with scenarios {
-  with_tool(() => expect_transcript("""
+  expect_transcript(printed: """
     1: begin a -> ok
     2: write a n:1 9223372036854775806 -> ok
     3: write a n:2 1 -> ok
@@ -1129,11 +1139,11 @@ test "a total fails if its running sum overflows" with scenarios {
 
     Outcome
       a: failed, as the total of n: would overflow
-    """))
+    """)
 }
 
 test "two roots can't each add a key that the other's total left out" with scenarios {
-  with_tool(() => expect_transcript("""
+  expect_transcript(printed: """
     1: begin a -> ok
     2: begin b -> ok
     3: total a n: -> "0"
@@ -1150,11 +1160,11 @@ test "two roots can't each add a key that the other's total left out" with scena
     Outcome
       a: committed
       b: failed, as it lost a deadlock
-    """))
+    """)
 }
 
 test "a total waits for new keys, and holds none up until it has added" with scenarios {
-  with_tool(() => expect_transcript("""
+  expect_transcript(printed: """
     1: begin a -> ok
     2: begin b -> ok
     3: begin audit -> ok
@@ -1171,11 +1181,11 @@ test "a total waits for new keys, and holds none up until it has added" with sce
       a: committed
       b: committed
       audit: committed
-    """))
+    """)
 }
 
 test "a total waits again for a key that its own child has written since" with scenarios {
-  with_tool(() => expect_transcript("""
+  expect_transcript(printed: """
     1: begin a -> ok
     2: begin a/p optional -> ok
     3: begin b -> ok
@@ -1193,11 +1203,11 @@ test "a total waits again for a key that its own child has written since" with s
       a: committed
         p (optional): failed, as the script aborted it
       b: committed
-    """))
+    """)
 }
 
 test "a failed total leaves all its locks with the parent" with scenarios {
-  with_tool(() => expect_transcript("""
+  expect_transcript(printed: """
     1: begin a -> ok
     2: begin a/o optional -> ok
     3: begin b -> ok
@@ -1213,11 +1223,11 @@ test "a failed total leaves all its locks with the parent" with scenarios {
       a: committed
         o (optional): failed, as the total of n: would overflow
       b: committed
-    """))
+    """)
 }
 
 test "a total that's waiting holds up a correction to a key that it has passed" with scenarios {
-  with_tool(() => expect_transcript("""
+  expect_transcript(printed: """
     1: begin z -> ok
     2: write z duty:0 1 -> ok
     3: commit z -> saved
@@ -1244,11 +1254,11 @@ test "a total that's waiting holds up a correction to a key that it has passed" 
       s: committed
       a0: committed
       t0: committed
-    """))
+    """)
 }
 
 test "a total waits for its own parcel, which an audit is holding up" with scenarios {
-  with_tool(() => expect_transcript("""
+  expect_transcript(printed: """
     1: begin a -> ok
     2: total a d: -> "0"
     3: begin s -> ok
@@ -1265,11 +1275,11 @@ test "a total waits for its own parcel, which an audit is holding up" with scena
       a: committed
       s: committed
         p: committed
-    """))
+    """)
 }
 
 test "a total names the child with the earliest change, which may not have begun" with scenarios {
-  with_tool(() => expect_transcript("""
+  expect_transcript(printed: """
     1: begin t -> ok
     2: write t rate 2 -> ok
     3: begin s -> ok
@@ -1297,11 +1307,11 @@ test "a total names the child with the earliest change, which may not have begun
         q: committed
         p: committed
           x: committed
-    """))
+    """)
 }
 
 test "a total waits for a change that's to be taken again" with scenarios {
-  expect_with_retries(1, """
+  expect_transcript(options: "--retries 1", printed: """
     1: begin s -> ok
     2: begin s/p -> ok
     3: begin s/q -> ok
@@ -1331,7 +1341,7 @@ test "a total waits for a change that's to be taken again" with scenarios {
 
 test "a total waits for optional children, until their changes are taken or skipped"
     with scenarios {
-  with_tool(() => expect_transcript("""
+  expect_transcript(printed: """
     1: begin z -> ok
     2: write z d:1 5 -> ok
     3: write z d:2 7 -> ok
@@ -1358,11 +1368,11 @@ test "a total waits for optional children, until their changes are taken or skip
       s: committed
         o (optional): failed, as the script aborted it
         p (optional): committed
-    """))
+    """)
 }
 
 test "a total doesn't wait for a read, a later change or one under another prefix" with scenarios {
-  with_tool(() => expect_transcript("""
+  expect_transcript(printed: """
     1: begin t -> ok
     2: write t rate 2 -> ok
     3: begin s -> ok
@@ -1390,7 +1400,7 @@ test "a total doesn't wait for a read, a later change or one under another prefi
       s: committed
         p: committed
         o (optional): failed, as it was still open when its parent committed
-    """))
+    """)
 }
 
 // Expects each total to be 42, plus any amount that an ancestor has added and has yet to take away.
@@ -1420,7 +1430,8 @@ test "while duties are only moved between keys, a total finds what was stored" (
     with scenarios {
   set_time_limit(120s)
   var rng = random.new(seed)
-  with_duties(30, 12, () => {
+  with_tool(() => {
+    _ = run_lines([duties(30, 12)])
     for retries in [0, 1, 1000] {
       var steps = List<Text>()
       for line in random_scripts.generate_sound(edit rng) {
@@ -1433,7 +1444,7 @@ test "while duties are only moved between keys, a total finds what was stored" (
         }
       }
 
-      printed = run_lines([steps.join("\n")], "run --retries {retries}")
+      printed = run_lines([steps.join("\n")], "--retries {retries}")
       sums = check_sums(printed)
       if retries == 1000 {
         expect sums >= steps.count(step => step.starts_with("total"))
@@ -1468,11 +1479,11 @@ test "a total is the sum of the duties that its family's earlier lines add" (see
       }
 
       var totaled = Set<Text>()
-      for line in run_lines([steps.join("\n")], "run --retries {retries}").lines() {
+      for line in run_lines([steps.join("\n")], "--retries {retries}").lines() {
         [_, "total", name, prefix, "->", result] = line.words().list() else continue
         if result == "skipped" or not prefix.ends_with("/") { continue }
-        duties = owed.map((other, amount) => if is_within(other, name) { amount } else { 0 })
-        expect result == "\"{duties.sum()}\""
+        amounts = owed.map((other, amount) => if is_within(other, name) { amount } else { 0 })
+        expect result == "\"{amounts.sum()}\""
         totaled.add(name)
       }
 
@@ -1513,12 +1524,6 @@ test "whatever fails, a new store keeps every root that was reported as saved" w
   })
 }
 
-// Runs a program that saves each root by itself, and makes a checkpoint whenever the log lets it.
-fn with_small_sizes(scene: fn()) {
-  sizes = Sizes { batch_bytes: 1, checkpoint_bytes: 1 }
-  scenarios.run(() => run_command_line(sizes), autostart: false, scene)
-}
-
 // Has the model take the steps that were printed, and expects the same values and the same saves.
 fn follow_transcript(edit plain: Model, printed: Str) {
   for line in printed.lines() {
@@ -1550,11 +1555,10 @@ test "random scripts, run one after another, leave what the model does" (seed: u
       }
 
       var plain = Model.new(lines, stored, retries)
-      printed = run_lines([random_scripts.source(lines)], "run --retries {retries}")
+      printed = run_lines([random_scripts.source(lines)], "--retries {retries}")
       follow_transcript(edit plain, printed)
       stored = plain.committed_values()
-      listing = stored.map((key, value) => "{key} {value}\n").sorted().join("")
-      expect run_command("show db") == CommandResult { stdout: listing }
+      expect_stored(stored)
     }
   })
 }
