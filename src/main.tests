@@ -1,13 +1,12 @@
-// These tests run the real main on a simulated machine.
+// These helpers run the real main on a simulated machine. The tests in end_to_end/ use them, and
+// have a file for each subject.
 import random
-import sim
-import ./model { Model, is_below, is_within }
+import server/scenarios { CommandResult, run_command, start_command }
+import ./model { is_below, is_within }
 import ./random_scripts
-import server/scenarios {
-  CommandResult, check_all_or_nothing, check_concurrent, run_command, start_command,
-}
 
 pub const one_root = "begin a\nadd a k 1\ncommit a\n"
+pub const batch_bytes = Sizes {}.batch_bytes
 
 pub fn with_tool(scene: fn()) {
   scenarios.run(main, autostart: false, files: [("one.txt", one_root)], scene)
@@ -362,34 +361,6 @@ test "lost output exits with 3" with scenarios {
     process = start_command("run db one.txt")
     process.close_output()
     expect process.wait_for_exit(1m) == 3
-  })
-}
-
-test "only what roots commit is there for the next run" with scenarios {
-  with_tool(() => {
-    _ = run_lines([
-      "begin a",
-      "write a z last",
-      "write a gone soon",
-      "write a b two words",
-      "commit a",
-    ])
-    _ = run_lines([
-      "begin kept",
-      "begin kept/child",
-      "delete kept/child gone",
-      "commit kept/child",
-      "commit kept",
-      "begin open",
-      "begin open/child",
-      "write open/child c 1",
-      "commit open/child",
-      "begin aborted",
-      "write aborted z changed",
-      "abort aborted",
-    ])
-    expect run_command("show db") == CommandResult { stdout: "b two words\nz last\n" }
-    expect run_lines(["begin a", "read a z"]).contains(`read a z -> "last"`)
   })
 }
 
@@ -1489,225 +1460,6 @@ test "a total is the sum of the duties that its family's earlier lines add" (see
 
       if retries == 1000 { expect totaled == Set.of(ended) }
     }
-  })
-}
-
-test "two commands at once act as if one ran after the other" with scenarios {
-  commands = ["run db one.txt", "show db"]
-  (first, second) = (commands[each(0..2)], commands[each(0..2)])
-  with_tool(() => {
-    expect run_command("run db one.txt").exit_code == 0
-    check_concurrent(first, second, reads: ["show db"])
-  })
-}
-
-test "whatever fails, a root is saved whole or not at all" with scenarios {
-  source = "begin a\nbegin a/b\nwrite a/b x 1\ncommit a/b\ndelete a k\nwrite a y 2\ncommit a"
-  with_tool(() => {
-    expect run_command("run db one.txt").exit_code == 0
-    check_all_or_nothing("run db -", input: source, reads: ["show db"])
-  })
-}
-
-test "whatever fails, a new store keeps every root that was reported as saved" with scenarios {
-  set_time_limit(120s)
-  padding = ".".repeat(Sizes {}.batch_bytes)  // Each root is then in a batch of its own.
-  source = [1, 2, 3]
-    .map(n => "begin t{n}\nadd t{n} x 1\nread t{n} {padding}\nadd t{n} y 1\ncommit t{n}\n")
-    .join("")
-  with_tool(() => {
-    printed = simulate(() => run_command("run db -", input: source)).stdout
-    scenarios.power_loss()
-    _ = run_lines([])
-    states = ["", "x 1\ny 1\n", "x 2\ny 2\n", "x 3\ny 3\n"]
-    expect states[printed.count("-> saved")..].has(run_command("show db").stdout)
-  })
-}
-
-// Has the model take the steps that were printed, and expects the same values and the same saves.
-fn follow_transcript(edit plain: Model, printed: Str) {
-  for line in printed.lines() {
-    if line.strip_suffix(" failed: it lost a deadlock") is some(victim) { plain.abort(victim) }
-    if line.strip_suffix(" is set back") is some(name) { plain.set_back(name, []) }
-    if line.strip_suffix(" starts again") is some(name) { plain.start_again(name) }
-    if line.ends_with("when the script ended") { plain.abort(line.cut(' ').0) }
-    (step, some(outcome)) = line.cut_text(" -> ") else continue
-    number = step.cut(':').0.to_int() else panic("a step's line is numbered")
-    expected = plain.take_step(number - 1)
-    expect (outcome == "saved") == (expected is :published)
-    if expected is :value(value) {
-      expect outcome == if value is some(text) { "\"{text}\"" } else { "no value" }
-    }
-  }
-
-  expect plain.finished.size == plain.lines.size
-}
-
-test "random scripts, run one after another, leave what the model does" (seed: u32) with scenarios {
-  set_time_limit(120s)
-  var rng = random.new(seed), stored = Map<Text, Text>()
-  with_small_sizes(() => {
-    for turn, retries in [0, 0, 0, 1, 3, 0, 0, 0, 2] {
-      lines = if turn < 7 {
-        random_scripts.generate(edit rng)
-      } else {
-        random_scripts.with_totals(edit rng, random_scripts.generate)
-      }
-
-      var plain = Model.new(lines, stored, retries)
-      printed = run_lines([random_scripts.source(lines)], "--retries {retries}")
-      follow_transcript(edit plain, printed)
-      stored = plain.committed_values()
-      expect_stored(stored)
-    }
-  })
-}
-
-// Only a checkpoint takes an overwritten value out of the log.
-fn log_has(text: Str) -> Bool {
-  ["db/log.0", "db/log.1"].any(path => scenarios.read_file_bytes(path)?.contains(text) == true)
-}
-
-// Root n moves the one token to a key of its own, beside work that must never be saved.
-fn token_moves(first: Int, last: Int) -> Text {
-  var source = "begin open\nwrite open unsaved 1\n"
-  for n in first..=last {
-    source.add("begin t{n}\nbegin t{n}/kept\nbegin t{n}/lost optional\n")
-    source.add("write t{n}/lost unsaved{n} 1\ndelete t{n} at{n - 1}\n")
-    source.add("write t{n}/kept at{n} token{n}\nadd t{n} moves 1\n")
-    source.add("commit t{n}/kept\ncommit t{n}\n")
-  }
-
-  source
-}
-
-fn after_moves(count: Int) -> Text { "at{count} token{count}\nmoves {count}\n" }
-
-test "whatever fails among checkpoints, the store has the first few roots" with scenarios {
-  set_time_limit(120s)
-  with_small_sizes(() => {
-    _ = run_lines([token_moves(1, 1)])
-    result = simulate(() => run_command("run db -", input: token_moves(2, 6)))
-    reported = 1 + result.stdout.count("-> saved")
-    if result.exit_code == 0 and result.stderr == "" {
-      expect reported == 6 and not log_has("token3")
-    }
-
-    scenarios.power_loss()
-    shown = run_command("show db").stdout
-    kept = [reported, reported + 1].first_where(count => shown == after_moves(count))
-      else panic("{reported} roots were reported, and the store has {shown}")
-
-    // The store can be used again, and builds on just what was shown.
-    _ = run_lines([token_moves(kept + 1, kept + 3)])
-    scenarios.power_loss()
-    expect run_command("show db") == CommandResult { stdout: after_moves(kept + 3) }
-  })
-}
-
-// Runs `scene` with a script whose save brings a checkpoint that's too long for one record.
-fn before_long_checkpoint(scene: fn(Str)) {
-  writes = List.filled_by(1001, n => "write a {n} 1").join("\n")
-  with_small_sizes(() => {
-    _ = run_lines(["begin a", writes, "write a gone soon", "commit a"])
-    scene("begin b\ndelete b gone\nwrite b long {".".repeat(20_000)}\ncommit b")
-  })
-}
-
-test "a long checkpoint takes the place of the log" with scenarios {
-  before_long_checkpoint(source => {
-    _ = run_lines([source])
-    expect not log_has("soon") and run_command("show db").stdout.count("\n") == 1002
-  })
-}
-
-test "whatever fails in a long checkpoint, or in recovery, no key is lost" with scenarios {
-  set_time_limit(120s)
-
-  // A second try is a second save, so it leaves other bytes for the same values.
-  files: List<Text> = ["db/log.0", "db/log.1", "db/last_save"]
-  before_long_checkpoint(source => {
-    check_all_or_nothing("run db -", input: source, reads: ["show db"], ignored_files: files)
-  })
-}
-
-test "a checkpoint comes by itself, once the log has grown by 4 MiB" with scenarios {
-  with_tool(() => {
-    _ = run_lines(["begin a", "write a k early", "commit a", "begin b", "delete b k", "commit b"])
-    expect log_has("early")
-    _ = run_lines(["begin a", "write a long {".".repeat(4 * 1024 * 1024)}", "commit a"])
-    expect not log_has("early")
-  })
-}
-
-test "damage to an earlier commit is reported, and not passed over" with scenarios {
-  with_tool(() => {
-    _ = run_lines(["begin a", "write a k precious", "commit a"])
-    _ = run_lines(["begin a", "write a later 1", "commit a"])
-    for path in ["db/log.0", "db/log.1"] {
-      saved = scenarios.read_file_bytes(path) else panic("the log has two files")
-      scenarios.write_file(path, saved.replace("precious", "previous"))
-    }
-
-    for command in ["show db", "run db one.txt"] {
-      result = run_command(command)
-      expect result.exit_code == 1 and result.stdout == "" and result.stderr.contains("damaged")
-    }
-  })
-}
-
-test "a log that has lost its end is refused, until its note is removed" with scenarios {
-  with_tool(() => {
-    for key in ["a", "b", "c"] { _ = run_lines(["begin t", "write t {key} 1", "commit t"]) }
-    log = scenarios.read_file_bytes("db/log.0") else panic("the log is there")
-    scenarios.write_file("db/log.0", log[..64])
-
-    for command in ["show db", "run db one.txt", "run db one.txt", "show db"] {
-      result = run_command(command)
-      expect result.exit_code == 1 and result.stdout == ""
-      expect result.stderr.contains("the log is damaged: it ends at save 1 of 3")
-    }
-
-    scenarios.remove_file("db/last_save")
-    expect run_command("show db") == CommandResult { stdout: "a 1\n" }
-  })
-}
-
-// Moves the store `db` aside to `old`, and puts `backup` in its place.
-fn restore_backup() {
-  io.rename("db", "old")
-  io.rename("backup", "db")
-}
-
-// Returns how many roots have added to the store's count. It has to be readable.
-fn count_in(folder: Str) -> Int {
-  shown = run_command("show {folder}")
-  expect shown.stderr == ""
-  shown.stdout.trim().trim_prefix("k ").to_int() else panic("the store has just the count")
-}
-
-test "whenever a store is swapped for a backup, a run only changes one of them" with scenarios {
-  set_time_limit(120s)
-  most_operations = 170
-  (in_store, in_backup) = each((3, 1), (1, 3))
-  operation = each(1..=most_operations)
-  with_small_sizes(() => {
-    for _ in 0..in_store { _ = run_lines([one_root]) }
-    for _ in 0..in_backup { _ = run_command("run backup -", input: one_root) }
-    (result, swapped) = sim.pause_at_file_operation(
-      operation,
-      1m,
-      () => run_command("run db -", input: "{one_root}begin b\nadd b k 1\ncommit b"),
-      _ => restore_backup(),
-    )
-
-    if operation == most_operations { expect swapped is none }  // So none was left out.
-    if swapped is none { restore_backup() }
-
-    (to_store, to_backup) = (count_in("old") - in_store, count_in("db") - in_backup)
-    reported = result.stdout.count("-> saved")
-    expect min(to_store, to_backup) == 0 and reported <= to_store + to_backup <= reported + 1
-    expect result.exit_code == if reported == 2 { 0 } else { 1 }
   })
 }
 
