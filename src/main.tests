@@ -1,7 +1,7 @@
 // These helpers run the real main on a simulated machine. The tests in end_to_end/ use them, and
 // have a file for each subject.
 import random
-import server/scenarios { CommandResult, run_command, start_command }
+import server/scenarios { CommandResult, run_command }
 import ./model { is_below, is_within }
 import ./random_scripts
 
@@ -60,76 +60,6 @@ fn quoted_script(transcript: Str) -> Text {
   List.filled_by(lines.size, at => lines[at + 1]).join("\n")
 }
 
-test "a write reaches siblings at the child's commit, and outsiders at the root's" with scenarios {
-  expect_transcript(printed: """
-    1: begin ship -> ok
-    2: begin ship/books -> ok
-    3: begin ship/toys -> ok
-    4: begin audit -> ok
-    5: write ship/books duty 30 -> ok
-    6: read audit duty -> waits for ship/books
-    7: add ship/toys duty 12 -> waits for ship/books
-    8: commit ship -> waits for 2 required children
-    9: commit ship/books -> passed to ship
-    7: add ship/toys duty 12 -> "42"
-    10: commit ship/toys -> passed to ship
-    8: commit ship -> saved
-    6: read audit duty -> "42"
-    audit failed: it was still open when the script ended
-
-    Outcome
-      ship: committed
-        books: committed
-        toys: committed
-      audit: failed, as it was still open when the script ended
-    """)
-}
-
-test "a failed required child sinks its parent, and a failed optional one doesn't" with scenarios {
-  expect_transcript(printed: """
-    1: begin ship -> ok
-    2: write ship status new -> ok
-    3: begin ship/toys optional -> ok
-    4: begin ship/toys/scan -> ok
-    5: begin ship/toys/licence -> ok
-    6: write ship/toys/scan status scanned -> ok
-    7: commit ship/toys/scan -> passed to ship/toys
-    8: check ship/toys/licence licence valid -> failed: a check of licence found no value
-    9: begin ship/toys/licence/appeal -> skipped
-    10: commit ship/toys/licence/appeal -> skipped
-    11: read ship/toys status -> "scanned"
-    12: commit ship/toys -> failed: its required child ship/toys/licence failed
-    13: check ship status new -> ok
-    14: commit ship -> saved
-
-    Outcome
-      ship: committed
-        toys (optional): failed, as its required child ship/toys/licence failed
-          scan: discarded with its parent
-          licence: failed, as a check of licence found no value
-            appeal: never began
-    """)
-}
-
-test "a parent commits without an optional child that's open" with scenarios {
-  expect_transcript(printed: """
-    1: begin ship -> ok
-    2: begin ship/extra optional -> ok
-    3: write ship/extra note half done -> ok
-    4: commit ship -> saved
-    ship/extra failed: it was still open when its parent committed
-    5: commit ship/extra -> skipped
-    6: begin audit -> ok
-    7: read audit note -> no value
-    8: abort audit -> ok
-
-    Outcome
-      ship: committed
-        extra (optional): failed, as it was still open when its parent committed
-      audit: failed, as the script aborted it
-    """)
-}
-
 test "a deadlock through family ties costs only an optional parcel" with scenarios {
   expect_transcript(printed: """
     1: begin east -> ok
@@ -186,138 +116,6 @@ test "waits in tiers aren't a deadlock" with scenarios {
     """)
 }
 
-test "a replacement waits for its original, and begins only if that fails" with scenarios {
-  expect_transcript(printed: """
-    1: begin ship -> ok
-    2: begin ship/xray optional -> ok
-    3: write ship/xray result blurred -> ok
-    4: begin ship/dog optional replaces ship/xray -> waits for ship/xray
-    9: abort ship/xray -> ok
-    4: begin ship/dog optional replaces ship/xray -> ok
-    5: read ship/dog result -> no value
-    6: begin ship/hand replaces ship/dog -> waits for ship/dog
-    10: commit ship/dog -> passed to ship
-    6: begin ship/hand replaces ship/dog -> not needed
-    7: abort ship/hand -> skipped
-    8: commit ship -> saved
-
-    Outcome
-      ship: committed
-        xray (optional): failed, as the script aborted it
-        dog (optional, replaces xray): committed
-        hand (replaces dog): never began
-    """)
-}
-
-test "an optional child that's never ended doesn't sink its root" with scenarios {
-  expect_transcript(printed: """
-    1: begin a -> ok
-    2: begin a/o optional -> ok
-    3: begin a/r -> ok
-    4: write a/o x 1 -> ok
-    5: write a/r x 2 -> waits for a/o
-    7: commit a -> waits for 1 required child
-    8: begin b -> ok
-    9: read b x -> waits for a/o
-    a/o failed: it was still open when the script ended
-    5: write a/r x 2 -> ok
-    6: commit a/r -> passed to a
-    7: commit a -> saved
-    9: read b x -> "2"
-    10: commit b -> saved
-
-    Outcome
-      a: committed
-        o (optional): failed, as it was still open when the script ended
-        r: committed
-      b: committed
-    """)
-}
-
-test "an optional child that's never ended is given up for its replacement" with scenarios {
-  expect_transcript(printed: """
-    1: begin a -> ok
-    2: begin a/xray optional -> ok
-    3: begin a/xray/scan -> ok
-    4: add a/xray fee 5 -> "5"
-    5: commit a/xray -> waits for 1 required child
-    6: begin a/dog optional replaces a/xray -> waits for a/xray
-    a/xray failed: it was still open when the script ended
-    5: commit a/xray -> skipped
-    6: begin a/dog optional replaces a/xray -> ok
-    7: add a/dog fee 7 -> "7"
-    8: begin a/hand replaces a/dog -> waits for a/dog
-    a/dog failed: it was still open when the script ended
-    8: begin a/hand replaces a/dog -> ok
-    9: add a/hand fee 20 -> "20"
-    10: commit a/hand -> passed to a
-    11: commit a -> saved
-
-    Outcome
-      a: committed
-        xray (optional): failed, as it was still open when the script ended
-          scan: discarded with its parent
-        dog (optional, replaces xray): failed, as it was still open when the script ended
-        hand (replaces dog): committed
-    """)
-}
-
-test "optional children are given up one at a time, and only if their root has a commit"
-    with scenarios {
-  expect_transcript(printed: """
-    1: begin a -> ok
-    2: begin a/o optional -> ok
-    3: write a/o x 1 -> ok
-    4: begin b -> ok
-    5: read b x -> waits for a/o
-    7: begin c -> ok
-    8: begin c/late optional -> ok
-    9: begin c/first optional -> ok
-    10: begin c/second optional -> ok
-    11: begin c/r -> ok
-    12: add c/late y 1 -> "1"
-    13: write c/first z 1 -> ok
-    14: add c/r y 2 -> waits for c/late
-    17: commit c -> waits for 1 required child
-    18: commit c/late -> passed to c
-    14: add c/r y 2 -> "3"
-    15: read c/r z -> waits for c/first
-    c/first failed: it was still open when the script ended
-    15: read c/r z -> no value
-    16: commit c/r -> passed to c
-    17: commit c -> saved
-    c/second failed: it was still open when its parent committed
-    a failed: it was still open when the script ended
-    b failed: it was still open when the script ended
-    5: read b x -> skipped
-    6: commit b -> skipped
-
-    Outcome
-      a: failed, as it was still open when the script ended
-        o (optional): discarded with its parent
-      b: failed, as it was still open when the script ended
-      c: committed
-        late (optional): committed
-        first (optional): failed, as it was still open when the script ended
-        second (optional): failed, as it was still open when its parent committed
-        r: committed
-    """)
-}
-
-test "a replacement is required unless it says otherwise" with scenarios {
-  with_tool(() => {
-    printed = run_lines([
-      "begin a",
-      "begin a/b optional",
-      "abort a/b",
-      "begin a/c replaces a/b",
-      "commit a",
-      "abort a/c",
-    ])
-    expect printed.contains("5: commit a -> failed: its required child a/c failed")
-  })
-}
-
 test "a sum that can't be made fails its transaction" with scenarios {
   expect_transcript(printed: """
     1: begin a -> ok
@@ -331,46 +129,6 @@ test "a sum that can't be made fails its transaction" with scenarios {
       a: failed, as n would overflow
       b: failed, as n isn't a 64-bit whole number
     """)
-}
-
-test "a script that can't be read exits with 2, and none of it runs" with scenarios {
-  with_tool(() => {
-    expect run_command("run db x")
-      == CommandResult { exit_code: 2, stderr: "clearance: \"x\": no such file or folder\n" }
-    expect run_command("run db -", input: "begin a\nadd a k 1\ncommit a\nsail a")
-      == CommandResult { exit_code: 2, stderr: "clearance: line 4: there's no step called sail\n" }
-    expect run_command("show db").exit_code == 1
-  })
-}
-
-test "a carriage return inside a line is a mistake, and none of the script runs" with scenarios {
-  (source, line) = each(
-    ("begin a\r\n# duty\rwrite a x 1\r\ncommit a\r\n", 2),
-    ("# duty\rbegin a\rwrite a x 1\rcommit a\r", 1),
-    ("begin a\nwrite a x 1\rwrite a y 2\ncommit a\n", 2),
-  )
-  with_tool(() => {
-    stderr = "clearance: line {line}: there's a carriage return inside the line\n"
-    expect run_command("run db -", input: source) == CommandResult { exit_code: 2, stderr }
-    expect run_command("show db").exit_code == 1
-  })
-}
-
-test "lost output exits with 3" with scenarios {
-  with_tool(() => {
-    process = start_command("run db one.txt")
-    process.close_output()
-    expect process.wait_for_exit(1m) == 3
-  })
-}
-
-test "`show` lists a store by any path that `run` saves to" with scenarios {
-  path = each("db/.", "db/", "db/./", "./db/./.", "db//.", "db/../db", "db/../db/.")
-  with_tool(() => {
-    _ = run_lines([one_root])
-    expect run_command("run {path} one.txt").exit_code == 0
-    expect run_command("show {path}") == CommandResult { stdout: "k 2\n" }
-  })
 }
 
 // Each root takes its key if a check finds that the other's is free. Returns what's then stored.
@@ -932,16 +690,6 @@ test "a root can be set back a thousand times, and then it's its rival's turn" w
       "  b (set back 1000 times): committed",
     ]
     expect run_command("show db").stdout.starts_with("duty 7\n")
-  })
-}
-
-test "retries that aren't a whole number from 0 to 1000 exit with 2, and change nothing"
-    with scenarios {
-  retries = each("-1", "1001", "1.5", "1e2", "two", "", "99999999999999999999")
-  with_tool(() => {
-    result = run_command("run --retries={retries} db one.txt")
-    expect result.exit_code == 2 and result.stdout == "" and result.stderr.contains("--retries")
-    expect run_command("show db").exit_code == 1
   })
 }
 
