@@ -30,6 +30,33 @@ test "a deadlock through family ties costs only an optional parcel" with scenari
     """)
 }
 
+test "a root that can't commit loses a deadlock before an optional child does" with scenarios {
+  expect_transcript(printed: """
+    1: begin a -> ok
+    2: begin b -> ok
+    3: write a x 1 -> ok
+    4: write b y 1 -> ok
+    5: begin a/p -> ok
+    6: abort a/p -> ok
+    7: begin b/o optional -> ok
+    8: read a y -> waits for b
+    9: read b/o x -> waits for a
+    deadlock: b/o wants x from a; a wants y from b
+    a failed: it lost a deadlock
+    8: read a y -> skipped
+    9: read b/o x -> no value
+    10: commit b/o -> passed to b
+    11: commit b -> saved
+    12: commit a -> skipped
+
+    Outcome
+      a: failed, as it lost a deadlock
+        p: failed, as the script aborted it
+      b: committed
+        o (optional): committed
+    """)
+}
+
 test "waits in tiers aren't a deadlock" with scenarios {
   expect_transcript(printed: """
     1: begin a0 -> ok

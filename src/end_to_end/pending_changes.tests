@@ -87,6 +87,36 @@ test "a total waits for a change that's to be taken again" with scenarios {
     """)
 }
 
+test "a total that has waited for a lock looks again for its descendants' changes" with scenarios {
+  expect_transcript(options: "--retries 1", printed: """
+    1: begin s -> ok
+    2: begin s/p -> ok
+    3: begin s/q -> ok
+    4: add s/q d:q 12 -> "12"
+    5: write s/p x 1 -> ok
+    6: total s d: -> waits for s/q
+    7: read s/p d:q -> waits for s/q
+    8: read s/q x -> waits for s/p
+    deadlock: s/q wants x from s/p; s/p wants d:q from s/q
+    s/q is set back
+    6: total s d: -> waits for s/q
+    7: read s/p d:q -> no value
+    9: commit s/p -> passed to s
+    s/q starts again
+    4: add s/q d:q 12 -> "12"
+    6: total s d: -> waits for s/q
+    8: read s/q x -> "1"
+    10: commit s/q -> passed to s
+    6: total s d: -> "12"
+    11: commit s -> saved
+
+    Outcome
+      s: committed
+        p: committed
+        q (set back 1 time): committed
+    """)
+}
+
 test "a total waits for optional children, until their changes are taken or skipped"
     with scenarios {
   expect_transcript(printed: """
@@ -116,6 +146,59 @@ test "a total waits for optional children, until their changes are taken or skip
       s: committed
         o (optional): failed, as the script aborted it
         p (optional): committed
+    """)
+}
+
+test "an audit costs an optional parcel its duty, unless its root totals it" with scenarios {
+  expect_transcript(shown: "d:t:p 12\nk 1\n", printed: """
+    1: begin a -> ok
+    2: total a d: -> "0"
+    3: begin s -> ok
+    4: begin s/p optional -> ok
+    5: add s/p d:s:p 30 -> waits for a
+    7: commit s -> saved
+    s/p failed: it was still open when its parent committed
+    5: add s/p d:s:p 30 -> skipped
+    6: commit s/p -> skipped
+    8: begin t -> ok
+    9: begin t/p optional -> ok
+    10: add t/p d:t:p 12 -> waits for a
+    12: total t d:t: -> waits for t/p
+    14: commit a -> saved
+    10: add t/p d:t:p 12 -> "12"
+    11: commit t/p -> passed to t
+    12: total t d:t: -> "12"
+    13: commit t -> saved
+
+    Outcome
+      a: committed
+      s: committed
+        p (optional): failed, as it was still open when its parent committed
+      t: committed
+        p (optional): committed
+    """)
+}
+
+test "a total is lost if an unended root holds up the change that it waits for" with scenarios {
+  expect_transcript(printed: """
+    1: begin t -> ok
+    2: write t d:1 1 -> ok
+    3: begin s -> ok
+    4: begin s/o optional -> ok
+    5: read s/o d:1 -> waits for t
+    8: total s e: -> waits for s/o
+    t failed: it was still open when the script ended
+    s failed: it was still open when the script ended
+    5: read s/o d:1 -> skipped
+    6: write s/o e:1 1 -> skipped
+    7: commit s/o -> skipped
+    8: total s e: -> skipped
+    9: commit s -> skipped
+
+    Outcome
+      t: failed, as it was still open when the script ended
+      s: failed, as it was still open when the script ended
+        o (optional): discarded with its parent
     """)
 }
 
