@@ -2,6 +2,16 @@ import ./schedule { Run }
 import ./script as scripts
 import ./setbacks { Retries }
 
+// Returns the names of the cycle's waiters and holders, for tests that use the model.
+pub fn parties_in(script: Script, cycle: [Link]) -> List<Text> {
+  var names = List<Text>()
+  for link in cycle {
+    names.append([script.name(script.steps[link.step].tx), script.name(link.holder)])
+  }
+
+  names
+}
+
 // Runs steps that are separated by semicolons, and returns who lost a deadlock.
 fn victims(steps: Str, retries: Retries = 0) -> Text {
   script = scripts.parse(steps.replace(";", "\n"))
@@ -58,7 +68,7 @@ test "taking a lock can close a cycle, with no new wait" {
   expect victims(waits) == "" and victims("{waits}; read a/p z") == "b"
 }
 
-test "so can a check that fails, as its lock goes to the parent" {
+test "a check that fails can close a cycle, as its lock goes to the parent" {
   waits = "{two_roots}; begin c; read c z; write b z 1; begin a/p optional; read a y"
   expect victims("{waits}; check a/p z 1") == "b"
 }

@@ -393,6 +393,11 @@ pub fn Model.is_hopeless(self, name: Str) -> Bool {
   name != "" and (not @can_commit(name) or @is_hopeless(parent_of(name)))
 }
 
+// Returns whether it's a root that could still commit.
+pub fn Model.is_sound_root(self, name: Str) -> Bool {
+  parent_of(name) == "" and not @is_hopeless(name)
+}
+
 // Returns the nearest optional transaction at or above `name`, or else its root.
 fn Model.falls_with(self, name: Str) -> Text {
   if @required.has(name) { @falls_with(parent_of(name)) } else { name }
@@ -402,6 +407,12 @@ fn Model.has_step(self, name: Str, verb: Verb) -> Bool { @lines.has(Line { actor
 
 pub fn Model.is_ended(self, name: Str) -> Bool {
   @has_step(name, :commit) or @has_step(name, :abort)
+}
+
+// Returns whether the script ends every transaction that it begins.
+pub fn Model.ends_all(self) -> Bool {
+  @lines.count(line => line.verb is :commit | :abort)
+    == @lines.count(line => line.verb is :begin(_, _, _))
 }
 
 // Returns whether the script ends every transaction but optional ones and their descendants.
