@@ -1,10 +1,9 @@
 #!/bin/sh
 # Runs scripts through the built program, $PROGRAM, in an empty folder, in which a total takes many
 # locks that others are waiting for. However it ends, that mustn't cost a search for each of them.
-set -eu
+. "$(dirname "$0")/helpers.sh"
 
 cpu_seconds=10  # Each takes one at most.
-failures=0
 
 # A correction to each of 28,000 duties waits for a first audit. Ten more audits then total them,
 # while a parcel of each one's root waits for 28,000 readers.
@@ -35,15 +34,10 @@ for end in adds fails waits; do
   answer='"28000"'
   if [ "$end" = fails ]; then answer="failed: duty:z isn't a 64-bit whole number"; fi
   for depth in 0 1 3; do
+    shape "a total that $end at depth $depth"
     script "$end" "$depth" > steps
-    rm -rf db
-    (ulimit -t "$cpu_seconds"; "$PROGRAM" run db steps > out) 2> err &&
-      test "$(grep -c ": total .* -> $answer\$" out)" -eq 10 &&
-      test "$("$PROGRAM" show db | grep -c ' 2$')" -eq 28000 || {
-      echo "too slow, or a wrong answer: $end $depth"
-      failures=$((failures + 1))
-    }
+    try "$cpu_seconds"
+    expect_lines 10 ": total .* -> $answer\$"
+    expect 'the number of corrected duties' 28000 "$(show | grep -c ' 2$')"
   done
 done
-
-test "$failures" -eq 0

@@ -1,11 +1,10 @@
 #!/bin/sh
 # Runs crowds of waiting parcels through the built program, $PROGRAM, in an empty folder. None has a
 # deadlock, so every root has to be saved, and in a time that's in step with the script's length.
-set -eu
+. "$(dirname "$0")/helpers.sh"
 
 parcels=160000
 cpu_seconds=6  # Each takes one at most.
-failures=0
 
 # Each of `ships` roots has its share of the parcels, and each parcel takes one step on a key:
 # - keys: `one` for all, the `same` list for each ship, or those that the ship before it wrote.
@@ -13,7 +12,8 @@ failures=0
 # - order: a ship at a time, `forward` or `backward`, or `mixed`.
 # - extra: `none`, an `audit` that waits for each ship, or that and a `parent` who waits for its
 #   own parcels.
-script() {
+crowd() {
+  shape "crowd $*"
   awk -v total="$parcels" -v ships="$1" -v keys="$2" -v early="$3" -v late="$4" -v order="$5" \
       -v extra="$6" '
     function key(s, p) { return keys == "one" ? "duty" : keys == "same" ? "k" p : "k" s - 1 "." p }
@@ -42,26 +42,18 @@ script() {
         print "commit s" s
         if (extra != "none") print "commit a" s
       }
-    }'
-}
-
-try() {
-  script "$@" > steps
-  rm -rf db
-  (ulimit -t "$cpu_seconds"; "$PROGRAM" run db steps > out) 2> err && ! grep -q failed out || {
-    echo "too slow, or not all saved: $*"
-    failures=$((failures + 1))
-  }
+    }' > steps
+  try "$cpu_seconds"
+  expect_lines 0 failed
 }
 
 for keys in one same line; do
   for order in forward backward mixed; do
-    try 4 "$keys" add add "$order" parent
-    try 4 "$keys" read add "$order" audit
-    try "$parcels" "$keys" read add "$order" none
+    crowd 4 "$keys" add add "$order" parent
+    crowd 4 "$keys" read add "$order" audit
+    crowd "$parcels" "$keys" read add "$order" none
   done
-  try 4 "$keys" add read mixed none
+  crowd 4 "$keys" add read mixed none
 done
 
-try 1 one read read forward parent
-test "$failures" -eq 0
+crowd 1 one read read forward parent

@@ -1,17 +1,10 @@
 #!/bin/sh
 # Runs large scripts with retries through the built program, $PROGRAM, in an empty folder. Every
 # consignment is sound, so with enough retries each has to be saved, and to add its duties just once.
-set -eu
-
-# Runs the script `steps`, and expects this many roots to be saved and this total in the store.
-try() {
-  rm -rf db
-  (ulimit -t 15; "$PROGRAM" run --retries 1000 db steps > out)
-  test "$(grep -c -- '-> saved$' out)" -eq "$1"
-  test "$("$PROGRAM" show db | awk '{ total += $2 } END { print total }')" -eq "$2"
-}
+. "$(dirname "$0")/helpers.sh"
 
 # A day of 32,000 consignments, 64 at a time. Each parcel reads a duty and then adds to it.
+shape 'a day of consignments'
 awk 'function parcels(verb,    s, p, key) {
   for (p = 0; p < 3; p++) for (s = first; s < first + 64; s++) {
     key = verb == "read" || verb == "add" ? " duty" (s * s + p * s) % 41 : ""
@@ -25,11 +18,14 @@ BEGIN {
     for (s = first; s < first + 64; s++) print "commit s" s
   }
 }' > steps
-try 32000 96000
-grep -q '^s[0-9]* is set back$' out
-grep -q '^s[0-9]*/p[0-9] is set back$' out
+try 15 --retries 1000
+expect_lines 32000 '-> saved$'
+expect_stored_sum 96000
+expect_a_line '^s[0-9]* is set back$'
+expect_a_line '^s[0-9]*/p[0-9] is set back$'
 
 # 100,000 roots are set back, and all wait at once to start again.
+shape 'pairs of rivals'
 awk 'BEGIN {
   for (i = 0; i < 100000; i++) {
     printf "begin a%d\nbegin b%d\nadd a%d x%d 1\nadd b%d y%d 1\n", i, i, i, i, i, i
@@ -37,19 +33,25 @@ awk 'BEGIN {
   }
   for (i = 0; i < 100000; i++) printf "commit b%d\ncommit a%d\n", i, i
 }' > steps
-try 200000 400000
+try 15 --retries 1000
+expect_lines 200000 '-> saved$'
+expect_stored_sum 400000
 
 # One deadlock among 100,000 roots, so that one waits for all the others.
+shape 'a ring'
 awk 'BEGIN {
   for (i = 0; i < 100000; i++) printf "begin t%d\nadd t%d k%d 1\n", i, i, i
   for (i = 1; i <= 100000; i++) printf "add t%d k%d 1\n", i % 100000, i - 1
   for (i = 0; i < 100000; i++) printf "commit t%d\n", i
 }' > steps
-try 100000 200000
-test "$(grep -c ' is set back$' out)" -eq 1
+try 15 --retries 1000
+expect_lines 100000 '-> saved$'
+expect_stored_sum 200000
+expect_lines 1 ' is set back$'
 
 # A day of 14,000 roots, 64 at a time, that each read one of three keys and add to another. Three
 # retries aren't enough for all of them, and thousands come to wait at once.
+shape 'a day of roots'
 awk 'function draw(m) { x = (x * 16807) % 2147483647; return x % m }
 BEGIN {
   x = 1
@@ -62,7 +64,5 @@ BEGIN {
     else { print "commit", s; step[d] = 0; ended++ }
   }
 }' > steps
-rm -rf db
-(ulimit -t 10; "$PROGRAM" run --retries 3 db steps > out)
-test "$("$PROGRAM" show db | awk '{ total += $2 } END { print total }')" \
-  -eq "$(grep -c -- '-> saved$' out)"
+try 10 --retries 3
+expect_stored_sum "$(count_lines '-> saved$')"

@@ -2,21 +2,16 @@
 # Runs scripts through the built program, $PROGRAM, in an empty folder, in which crowds of a key's
 # readers wait for other keys. A search for deadlocks that went through a crowd once for each member
 # of another would take minutes on them.
-set -eu
+. "$(dirname "$0")/helpers.sh"
 
 cpu_seconds=10  # Each takes two at most.
-failures=0
 
-# Runs the script `steps` with this many retries. Each add is of 1, and each consignment that has
-# any has this many, so the store has to have just those of the ones that committed.
-try() {
-  rm -rf db
-  (ulimit -t "$cpu_seconds"; "$PROGRAM" run --retries "$1" db steps > out) 2> err &&
-    committed=$(grep -c -E '^ +s[0-9]+( \(.*\))?: committed$' out) &&
-    test "$("$PROGRAM" show db | awk '{ sum += $2 } END { print sum }')" -eq $((committed * $2)) || {
-    echo "too slow, or not what was committed: $3"
-    failures=$((failures + 1))
-  }
+# Each add is of 1, and each consignment that has any has this many. So the store has to have just
+# those of the ones that committed.
+expect_adds_of_committed() {
+  committed='^ +s[0-9]+( \(.*\))?: committed$'
+  expect_a_line "$committed"
+  expect_stored_sum $(($(count_lines "$committed") * $1))
 }
 
 # Three tiers of consignments each read keys that the next tier waits to add to. The third tier reads
@@ -25,6 +20,7 @@ try() {
 # - width: how many parcels of each later consignment wait, each for a key of its own.
 # - top: `/` for nothing, or the root that the whole script is inside.
 tiers() {
+  shape "tiers $*"
   awk -v first="$1" -v width="$2" -v top="${3#/}" -v n=2000 '
     function reads(name, tier,    p) { for (p = 0; p < width; p++) print "read", name, "k" tier "." p }
     function open(name, tier) { print "begin", name; reads(name, tier) }
@@ -48,8 +44,9 @@ tiers() {
       print "commit", above "last"
       if (top != "") print "commit", top
     }' > steps
-  try 0 "$2" "tiers $*"
-  test "$(grep -c -e deadlock -e failed out)" -eq 0 || failures=$((failures + 1))
+  try "$cpu_seconds" --retries 0
+  expect_adds_of_committed "$2"
+  expect_lines 0 'deadlock|failed'
 }
 
 # A random day of consignments, each of which reads a key and then adds to others.
@@ -59,6 +56,7 @@ tiers() {
 # - width: how many parcels add, each to one key.
 # The last two are how many consignments there are, and how many retries.
 day() {
+  shape "day $*"
   awk -v open="$1" -v keys="$2" -v adds="$3" -v width="$4" -v n="$5" '
     function draw(m) { x = (x * 16807) % 2147483647; return x % m }
     BEGIN {
@@ -74,7 +72,8 @@ day() {
         } else { print "commit", s; step[d] = 0; ended++ }
       }
     }' > steps
-  try "$6" "$4" "day $*"
+  try "$cpu_seconds" --retries "$6"
+  expect_adds_of_committed "$4"
 }
 
 for first in roots parcels; do
@@ -89,5 +88,3 @@ for width in 1 2; do
   day 64 3 any "$width" 8000 3
   day 500 5 any "$width" 8000 2
 done
-
-test "$failures" -eq 0

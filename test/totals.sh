@@ -1,14 +1,11 @@
 #!/bin/sh
 # Runs large scripts with totals through the built program, $PROGRAM, in an empty folder.
-set -eu
+. "$(dirname "$0")/helpers.sh"
 
-# Runs the script `steps`, and expects this many of its totals to print this sum.
-try() {
-  (ulimit -t 10; "$PROGRAM" run --retries 1 db steps > out)
-  test "$(grep -c ": total .* -> \"$2\"\$" out)" -eq "$1"
-}
+cpu_seconds=10
 
 # 50,000 consignments, all open at once. Each one's total waits for its own three parcels.
+shape 'consignments that total their parcels'
 awk 'BEGIN {
   for (s = 0; s < 50000; s++) {
     print "begin s" s
@@ -17,13 +14,17 @@ awk 'BEGIN {
   }
   for (p = 0; p < 3; p++) for (s = 0; s < 50000; s++) printf "commit s%d/p%d\n", s, p
 }' > steps
-try 50000 42
+try "$cpu_seconds" --retries 1
+expect_lines 50000 ': total .* -> "42"$'
 
 # The next run names none of their keys.
+shape_on_same_store 'an audit of stored keys'
 printf 'begin audit\ntotal audit duty:\ncommit audit\n' > steps
-try 1 2100000
+try "$cpu_seconds" --retries 1
+expect_lines 1 ': total .* -> "2100000"$'
 
 # One total waits 200,000 times. Each time there's a new key, which may sort anywhere among the rest.
+shape_on_same_store 'a stream of new keys'
 awk 'BEGIN {
   for (i = 0; i < 200000; i++) {
     printf "begin t%d\nadd t%d fee:%d 1\n", i, i, i * 7919 % 200000
@@ -31,10 +32,12 @@ awk 'BEGIN {
   }
   print "commit t199999"
 }' > steps
-try 1 200000
-test "$(grep -c -- '-> waits for' out)" -eq 200000
+try "$cpu_seconds" --retries 1
+expect_lines 1 ': total .* -> "200000"$'
+expect_lines 200000 '-> waits for'
 
 # A total has 150,000 locks when it's set back, and a parcel is waiting for each.
+shape_on_same_store 'a total that is set back'
 awk 'BEGIN {
   print "begin ship\nadd ship duty:last 1\nbegin audit\ntotal audit duty:\ncommit audit"
   for (i = 0; i < 150000; i++) {
@@ -42,10 +45,12 @@ awk 'BEGIN {
   }
   print "add ship duty:0:0 1\ncommit ship"
 }' > steps
-try 1 2250002
+try "$cpu_seconds" --retries 1
+expect_lines 1 ': total .* -> "2250002"$'
 grep -qx 'audit is set back' out
 
 # An audit holds up 200,000 parcels, so their consignment's total has to wait for them all.
+shape_on_same_store 'parcels behind an audit'
 awk 'BEGIN {
   print "begin audit\ntotal audit toll:\nbegin s"
   for (i = 0; i < 200000; i++) {
@@ -53,9 +58,11 @@ awk 'BEGIN {
   }
   print "total s toll:\ncommit s\ncommit audit"
 }' > steps
-try 1 200000
+try "$cpu_seconds" --retries 1
+expect_lines 1 ': total .* -> "200000"$'
 
 # A consignment takes a total after each of 200,000 parcels, while one with another prefix is held up.
+shape_on_same_store 'a total after each parcel'
 awk 'BEGIN {
   print "begin t\nwrite t rate 1\nbegin s\nbegin s/late\nread s/late rate\nwrite s/late note 7"
   for (i = 0; i < 200000; i++) {
@@ -63,11 +70,13 @@ awk 'BEGIN {
   }
   print "total s note\ncommit s\ncommit t\ncommit s/late"
 }' > steps
-try 200000 5
-grep -q ': total s note -> "7"$' out
+try "$cpu_seconds" --retries 1
+expect_lines 200000 ': total .* -> "5"$'
+expect_a_line ': total s note -> "7"$'
 
 # 20 audits of 28,000 duties wait for a root that waits for 28,000 readers, while a correction to each
 # duty waits for the first audit.
+shape 'audits that wait for one root'
 awk 'function audit(j) { printf "begin a%d\ntotal a%d duty:\ncommit a%d\n", j, j, j }
 BEGIN {
   print "begin z"; for (i = 0; i < 28000; i++) print "write z duty:" i " 1"; print "commit z"
@@ -78,5 +87,5 @@ BEGIN {
   for (j = 1; j < 20; j++) audit(j)
   for (i = 0; i < 28000; i++) print "commit r" i
 }' > steps
-rm -rf db
-try 20 28001
+try "$cpu_seconds" --retries 1
+expect_lines 20 ': total .* -> "28001"$'
