@@ -41,3 +41,19 @@ for end in adds fails waits; do
     expect 'the number of corrected duties' 28000 "$(show | grep -c ' 2$')"
   done
 done
+
+# 20 audits of 28,000 duties wait for a root that waits for 28,000 readers, while a correction to each
+# duty waits for the first audit.
+shape 'audits that wait for one root'
+awk 'function audit(j) { printf "begin a%d\ntotal a%d duty:\ncommit a%d\n", j, j, j }
+BEGIN {
+  print "begin z"; for (i = 0; i < 28000; i++) print "write z duty:" i " 1"; print "commit z"
+  for (i = 0; i < 28000; i++) printf "begin r%d\nread r%d rate\n", i, i
+  print "begin s\nadd s duty:z 1\nwrite s rate 2\ncommit s"
+  audit(0)
+  for (i = 0; i < 28000; i++) printf "begin t%d\nadd t%d duty:%d 1\ncommit t%d\n", i, i, i, i
+  for (j = 1; j < 20; j++) audit(j)
+  for (i = 0; i < 28000; i++) print "commit r" i
+}' > steps
+try "$cpu_seconds" --retries 1
+expect_lines 20 ': total .* -> "28001"$'

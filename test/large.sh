@@ -81,16 +81,3 @@ try 15
 expect_lines 100000 '^a/u.* failed: it was still open when the script ended$'
 expect_a_line 'read a/r hold -> no value$'
 expect_stored 'fee 20' 'hold yes'
-
-# Three tiers of 4,000 roots, each of which reads a key that the next waits to add to.
-shape 'tiers of roots'
-awk 'BEGIN {
-  for (i = 0; i < 4000; i++) printf "begin a%d\nread a%d rate\n", i, i
-  for (i = 0; i < 4000; i++) printf "begin b%d\nread b%d duty\nadd b%d rate 1\ncommit b%d\n", i, i, i, i
-  for (i = 0; i < 4000; i++) printf "begin c%d\nread c%d ledger\n", i, i
-  print "begin z\nwrite z ledger closed\ncommit z"
-  for (i = 0; i < 4000; i++) printf "add c%d duty 1\ncommit c%d\n", i, i
-  for (i = 0; i < 4000; i++) printf "commit a%d\n", i
-}' > steps
-try 10
-expect_stored 'duty 4000' 'ledger closed' 'rate 4000'

@@ -48,21 +48,3 @@ try 15 --retries 1000
 expect_lines 100000 '-> saved$'
 expect_stored_sum 200000
 expect_lines 1 ' is set back$'
-
-# A day of 14,000 roots, 64 at a time, that each read one of three keys and add to another. Three
-# retries aren't enough for all of them, and thousands come to wait at once.
-shape 'a day of roots'
-awk 'function draw(m) { x = (x * 16807) % 2147483647; return x % m }
-BEGIN {
-  x = 1
-  while (ended < 14000) {
-    d = draw(64); s = name[d]; at = step[d]++
-    if (at == 0 && begun == 14000) step[d] = 0
-    else if (at == 0) print "begin", name[d] = "s" begun++
-    else if (at == 1) print "read", s, "k" (key[d] = draw(3))
-    else if (at == 2) print "add", s, "k" (key[d] + 1 + draw(2)) % 3, 1
-    else { print "commit", s; step[d] = 0; ended++ }
-  }
-}' > steps
-try 10 --retries 3
-expect_stored_sum "$(count_lines '-> saved$')"

@@ -49,42 +49,59 @@ tiers() {
   expect_lines 0 'deadlock|failed'
 }
 
-# A random day of consignments, each of which reads a key and then adds to others.
-# - open: how many the script has open at once.
-# - keys: how many there are to read.
-# - adds: to `any` other keys, or to the `next` ones.
-# - width: how many parcels add, each to one key.
-# The last two are how many consignments there are, and how many retries.
-day() {
-  shape "day $*"
-  awk -v open="$1" -v keys="$2" -v adds="$3" -v width="$4" -v n="$5" '
-    function draw(m) { x = (x * 16807) % 2147483647; return x % m }
-    BEGIN {
-      x = open + keys
-      while (ended < n) {
-        d = draw(open); s = name[d]; at = step[d]++; p = s "/p" at
-        if (at == 0 && begun == n) step[d] = 0
-        else if (at == 0) print "begin", name[d] = "s" begun++
-        else if (at == 1) print "read", s, "k" (key[d] = draw(keys))
-        else if (at < 2 + width) {
-          k = adds == "next" ? key[d] + at - 1 : (key[d] + 1 + draw(keys - 1)) % keys
-          printf "begin %s\nadd %s k%d 1\ncommit %s\n", p, p, k, p
-        } else { print "commit", s; step[d] = 0; ended++ }
-      }
-    }' > steps
-  try "$cpu_seconds" --retries "$6"
-  expect_adds_of_committed "$4"
-}
-
 for first in roots parcels; do
   tiers "$first" 1 /
   tiers "$first" 2 /
   tiers "$first" 3 desk
 done
 
+# Three tiers of 4,000 roots, each of which reads a key that the next waits to add to.
+shape 'tiers of roots'
+awk 'BEGIN {
+  for (i = 0; i < 4000; i++) printf "begin a%d\nread a%d rate\n", i, i
+  for (i = 0; i < 4000; i++) printf "begin b%d\nread b%d duty\nadd b%d rate 1\ncommit b%d\n", i, i, i, i
+  for (i = 0; i < 4000; i++) printf "begin c%d\nread c%d ledger\n", i, i
+  print "begin z\nwrite z ledger closed\ncommit z"
+  for (i = 0; i < 4000; i++) printf "add c%d duty 1\ncommit c%d\n", i, i
+  for (i = 0; i < 4000; i++) printf "commit a%d\n", i
+}' > steps
+try "$cpu_seconds"
+expect_stored 'duty 4000' 'ledger closed' 'rate 4000'
+
+# A random day of consignments, each of which reads a key and then adds to others.
+# - open: how many the script has open at once.
+# - keys: how many there are to read.
+# - adds: to `any` other keys, or to the `next` ones.
+# - width: how many parcels add, each to one key. With 0, the root itself adds to one.
+# The last three are how many consignments there are, how many retries, and the random seed.
+day() {
+  shape "day $*"
+  awk -v open="$1" -v keys="$2" -v adds="$3" -v width="$4" -v n="$5" -v x="$7" '
+    function draw(m) { x = (x * 16807) % 2147483647; return x % m }
+    BEGIN {
+      while (ended < n) {
+        d = draw(open); s = name[d]; at = step[d]++; p = s "/p" at
+        if (at == 0 && begun == n) step[d] = 0
+        else if (at == 0) print "begin", name[d] = "s" begun++
+        else if (at == 1) print "read", s, "k" (key[d] = draw(keys))
+        else if (at == 2 || at < 2 + width) {
+          k = adds == "next" ? key[d] + at - 1 : (key[d] + 1 + draw(keys - 1)) % keys
+          if (width == 0) print "add", s, "k" k, 1
+          else printf "begin %s\nadd %s k%d 1\ncommit %s\n", p, p, k, p
+        } else { print "commit", s; step[d] = 0; ended++ }
+      }
+    }' > steps
+  try "$cpu_seconds" --retries "$6"
+  expect_adds_of_committed $(($4 == 0 ? 1 : $4))
+}
+
 for width in 1 2; do
-  day 8000 4 next "$width" 8000 0
-  day 8000 3 any "$width" 8000 1
-  day 64 3 any "$width" 8000 3
-  day 500 5 any "$width" 8000 2
+  day 8000 4 next "$width" 8000 0 8004
+  day 8000 3 any "$width" 8000 1 8003
+  day 64 3 any "$width" 8000 3 67
+  day 500 5 any "$width" 8000 2 505
 done
+
+# Three retries aren't enough for all of these roots, and thousands come to wait at once.
+day 64 3 any 0 14000 3 1
+expect_stored_sum "$(count_lines '-> saved$')"
