@@ -47,8 +47,9 @@ pub fn after_grant(
   if not waits.is_wanted(key) { return none }
 
   for head in engine.family.lineage(tx) {
+    if not waits.has_any(head) or cleared.has(head) { continue }
     is_wanted_outside = waits.count(engine.family.parent(head), key) > waits.count(head, key)
-    if not is_wanted_outside or cleared.has(head) { continue }
+    if not is_wanted_outside { continue }
     var search = Search {}
     search.explore_family(engine, waits, edit hints, head)
     if search.cycle_through(engine, waits, edit hints, head) is some(cycle) { return cycle }

@@ -60,6 +60,7 @@ pub fn Hints.note_wait(edit self, engine: Engine, waits: Waits, tx: Id, request:
     }
   }
 
+  if @surveys.is_empty() { return }
   for head in engine.family.lineage(tx) {
     if @surveys.has(head) and waits.is_only_one(head, request) {
       @add_to_survey(engine, waits, head, engine.blockers(head, request))
