@@ -5,7 +5,7 @@
 2. Aborting a transaction removes all its descendants' work, and nobody else's. Nothing that a failed child or an earlier try wrote is ever read afterwards or saved, so no duty is added twice.
 3. A parent can't commit while a required child is open or failed.
 4. What commits is what would have happened had the committed transactions run one at a time, in the order that they committed, with the failed ones left out. A parent's own steps keep their places among its children's commits. At each of its steps, even a transaction that fails has only seen what it would have seen running alone, after the work that its ancestors and the store had by then. No child waits for its own ancestor's lock.
-5. Nobody is left waiting in a deadlock, and nobody is aborted for one that isn't there. There's a deadlock when the waits can't all end unless some open transaction's work is lost, by an abort or by being discarded. A root that could still commit only fails for one that no commits could have ended, though any deadlock may set it back. Nobody fails for one while one of its rivals has a retry left. Waiting to start again never makes a deadlock of its own, and a total's wait for a descendant's change neither hides one nor invents one.
+5. Nobody is left waiting in a deadlock, and nobody is aborted for one that isn't there. There's a deadlock when the waits can't all end unless some open transaction's work is lost, by an abort or by being discarded. A root that could still commit only fails for one that no commits could have ended, though any deadlock may set it back. Nobody fails for a deadlock while one of its rivals has a retry left. Waiting to start again never makes a deadlock of its own, and a total's wait for a descendant's change neither hides one nor invents one.
 6. A root that was reported as committed survives a crash or a power cut. No root is ever saved in part or without a `commit`, and nothing else is saved.
 7. No root is saved on the strength of a failed `check`, `add` or `total` whose cause another root has since changed.
 8. If a script ends every transaction but optional ones and their descendants, no root is left open at its end.

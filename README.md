@@ -195,7 +195,7 @@ The proofs end where a record is handed to the log. The code around them is only
 
 The data and the script are held in memory. On a four-core machine, a day of 200,000 roots, or 1.2 million steps, takes about a second and 400 MB. A very large root takes about eight times the size of its values in memory.
 
-A retry costs about as much as the steps that it takes again, and prints them again. A total takes about 0.1 µs for each key under its prefix that's stored or that the script writes. Sums aren't kept between totals, so 10,000 totals of the same 10,000 keys take about 5 s.
+A retry costs about as much as the steps that it takes again, and prints them again. A total takes about 0.1 µs for each key under its prefix that's stored or that the script writes. Sums aren't kept between totals, so 10,000 totals of the same 10,000 keys take about 4 s.
 
 The search for deadlocks can grow with the square of the script, counting the steps that are taken again and each of a total's waits and locks. These shapes are known to be slow:
 - **Many roots each read one of a few keys, and add to another.** With three keys and `--retries 3`, 14,000 roots take 2 s, and 56,000 take 17 s.
